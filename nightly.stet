@@ -1,14 +1,9 @@
 // Finds the build in which an intermittent crash began. The caller fetches and runs the builds, and
 // the library weighs the results.
 
-import ./builds { BadBuilds, Build, find_problem }
+import ./builds { Build, find_problem }
+import ./problems { Problem }
 import ./trials { Outcome, Runs, Trial, all_within, runs_by_build, times }
-
-pub data NoSuchBuild { build: Int }
-
-NoSuchBuild is Shown {
-  fn text(self) -> Text { "there's no build {@build}" }
-}
 
 // A search holds only what it was told. Every answer is worked out from that, so none can be stale.
 pub type Search { builds: List<Build>, trials: List<Trial> }
@@ -17,7 +12,7 @@ pub type Search { builds: List<Build>, trials: List<Trial> }
 
 // Begins a search among builds that go from oldest to newest. Other calls name a build by its
 // position in this list, counting from 0.
-export fn Search.new(builds: [Build]) -> Search fails BadBuilds {
+export fn Search.new(builds: [Build]) -> Search fails Problem {
   claim fails == (find_problem(builds) is not none)
   claim if succeeds { result.builds == builds and result.trials.is_empty() }
 
@@ -31,12 +26,12 @@ export fn Search.builds(self) -> [Build] { @builds }
 export fn Search.history(self) -> [Trial] { @trials }
 
 // Records a trial of any build, whether or not it was the one suggested.
-export fn Search.record(edit self, build: Int, outcome: Outcome) fails NoSuchBuild {
+export fn Search.record(edit self, build: Int, outcome: Outcome) fails Problem {
   claim succeeds == (0 <= build < @builds.size)
   claim @builds == old @builds
   claim @trials == if succeeds { old @trials + [Trial { build, outcome }] } else { old @trials }
 
-  if not 0 <= build < @builds.size { fail NoSuchBuild { build } }
+  if not 0 <= build < @builds.size { fail :no_such_build(build) }
   @trials.push(Trial { build, outcome })
 }
 

@@ -1,7 +1,7 @@
 import ./samples { builds_on, nightlies, repeat }
 
 test "a search needs builds, from oldest to newest, each with its own name" {
-  expect Search.new([]) fails :empty
+  expect Search.new([]) fails :no_builds
   expect Search.new(builds_on([0, 2, 1])) fails :out_of_order(2)
   expect Search.new(nightlies(2) + builds_on([5])) fails :repeated_name(2)
   expect Search.new(builds_on([0, 0, 9])).builds() == builds_on([0, 0, 9])
@@ -20,6 +20,6 @@ test "trials are kept in order, and counted for each build" {
 test "a trial of a build that isn't there is refused" {
   var search = Search.new(nightlies(3))
   build = each(-1, 3, Int.max_value())
-  expect search.record(build, :crash) fails NoSuchBuild { build }
+  expect search.record(build, :crash) fails :no_such_build(build)
   expect search.history().is_empty()
 }

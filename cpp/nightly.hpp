@@ -1,0 +1,134 @@
+// The C++17 interface of the library. It frees what the library returns, and throws nightly::Error
+// for a call that's refused. nightly.h, which the build writes, documents each call.
+#pragma once
+
+#include <cstdint>
+#include <memory>
+#include <stdexcept>
+#include <string>
+#include <vector>
+
+// Without this the C types have hidden visibility, and GCC warns about each class that holds one.
+#ifndef STET_HIDES_NOTHING
+#define STET_HIDES_NOTHING
+#endif
+#include "nightly.h"
+
+namespace nightly {
+
+struct Error : std::runtime_error {
+  using std::runtime_error::runtime_error;
+};
+
+using Date = nightly_Date;  // {year, month, day}
+using Runs = nightly_Runs;  // {crashes, clean}
+
+struct Build {
+  std::string name;
+  Date date;
+};
+
+enum class Outcome : nightly_Outcome {
+  crash = nightly_Outcome_crash,
+  clean = nightly_Outcome_clean,
+  unusable = nightly_Outcome_unusable,
+};
+
+struct Trial {
+  int64_t build;
+  Outcome outcome;
+};
+
+namespace detail {
+
+// Makes a call through its `try` form, so that an argument such as February 30 throws, where the
+// plain form would abort the process. With no heap of its own, a search outlives such a call.
+template <class Result, class Function, class... Arguments>
+Result call(Function function, Arguments... arguments) {
+  Result result;
+  if (function(nullptr, arguments..., &result) != nightly_RETURNED) throw Error(nightly_stopped());
+  return result;
+}
+
+// Frees a value that the library made when the guard that's returned goes out of scope.
+template <class T>
+auto drop_later(T &value, void (*drop)(T *)) {
+  return std::unique_ptr<T, void (*)(T *)>(&value, drop);
+}
+
+inline std::string into_string(nightly_Text text) {
+  auto guard = drop_later(text, nightly_drop_Text);
+  return {text.data, text.size};
+}
+
+[[noreturn]] inline void refuse(nightly_Problem problem) {
+  throw Error(into_string(call<nightly_Text>(nightly_try_Problem_message, &problem)));
+}
+
+}  // namespace detail
+
+// A search can be moved but not copied. Nothing else may use it while `record` runs.
+class Search {
+ public:
+  explicit Search(const std::vector<Build> &builds) {
+    std::vector<nightly_Build> lent;
+    for (const Build &build : builds) {
+      lent.push_back({{build.name.data(), build.name.size(), 0}, build.date});
+    }
+    adopt(detail::call<nightly_SearchOrProblem>(nightly_try_Search_new,
+                                                nightly_BuildSlice{lent.data(), lent.size()}));
+  }
+
+  std::vector<Build> builds() const {
+    nightly_BuildSlice lent = nightly_Search_builds(handle());
+    std::vector<Build> builds;
+    for (size_t at = 0; at < lent.size; at++) {
+      const nightly_Build &build = lent.data[at];
+      builds.push_back({{build.name.data, build.name.size}, build.date});
+    }
+    return builds;
+  }
+
+  std::vector<Trial> history() const {
+    nightly_TrialSlice lent = nightly_Search_history(handle());
+    std::vector<Trial> trials;
+    for (size_t at = 0; at < lent.size; at++) {
+      trials.push_back({lent.data[at].build, Outcome(lent.data[at].outcome)});
+    }
+    return trials;
+  }
+
+  void record(int64_t build, Outcome outcome) {
+    auto result = detail::call<nightly_NothingOrProblem>(nightly_try_Search_record, handle(), build,
+                                                         nightly_Outcome(outcome));
+    if (result.kind == nightly_NothingOrProblem_failed) detail::refuse(result.failed);
+  }
+
+  std::vector<Runs> runs() const {
+    auto runs = detail::call<nightly_RunsList>(nightly_try_Search_runs, handle());
+    auto guard = detail::drop_later(runs, nightly_drop_RunsList);
+    return {runs.data, runs.data + runs.size};
+  }
+
+ private:
+  struct Drop {
+    void operator()(nightly_Search *search) const {
+      nightly_drop_Search(search);
+      delete search;
+    }
+  };
+
+  void adopt(nightly_SearchOrProblem made) {
+    if (made.kind == nightly_SearchOrProblem_failed) detail::refuse(made.failed);
+    handle_.reset(new nightly_Search(made.ok));
+  }
+
+  nightly_Search *handle() const {
+    if (!handle_) throw Error("the search was moved");
+    return handle_.get();
+  }
+
+  std::unique_ptr<nightly_Search, Drop> handle_;
+};
+
+}  // namespace nightly

@@ -1,0 +1,74 @@
+// Tests the built library as a C++ program sees it.
+#include <cstdlib>
+#include <iostream>
+
+#include "nightly.hpp"
+
+using nightly::Outcome;
+using nightly::Search;
+
+#define EXPECT(condition) expect((condition), #condition, __LINE__)
+#define EXPECT_REFUSED(call, words) EXPECT(refusal([&] { call; }).find(words) != std::string::npos)
+
+static void expect(bool holds, const char *condition, int line) {
+  if (holds) return;
+  std::cerr << "tests.cpp:" << line << ": failed: " << condition << "\n";
+  std::exit(1);
+}
+
+template <class Call>
+static std::string refusal(Call call) {
+  try {
+    call();
+  } catch (const nightly::Error &error) {
+    return error.what();
+  }
+  return "";
+}
+
+// Returns a build for each of the first 28 days of every month, from 2026 on.
+static std::vector<nightly::Build> nightlies(int count) {
+  std::vector<nightly::Build> builds;
+  for (int at = 0; at < count; at++) {
+    nightly::Date date{2026 + at / 336, 1 + at / 28 % 12, 1 + at % 28};
+    builds.push_back({"build " + std::to_string(at), date});
+  }
+  return builds;
+}
+
+static void trials_are_kept() {
+  Search search(nightlies(3));
+  search.record(2, Outcome::crash);
+  search.record(2, Outcome::clean);
+  search.record(0, Outcome::unusable);
+
+  Search moved = std::move(search);
+  EXPECT(moved.builds().at(2).name == "build 2" && moved.builds().at(2).date.day == 3);
+  EXPECT(moved.history().size() == 3 && moved.history()[2].outcome == Outcome::unusable);
+  EXPECT(moved.runs().at(2).crashes == 1 && moved.runs().at(2).clean == 1);
+  EXPECT_REFUSED(search.runs(), "moved");
+}
+
+static void bad_builds_throw() {
+  EXPECT_REFUSED(Search(nightlies(0)), "there are no builds");
+  EXPECT_REFUSED(Search({{"b", {2026, 3, 2}}, {"a", {2026, 3, 1}}}), "build 1 is older");
+  EXPECT_REFUSED(Search({{"a", {2026, 3, 1}}, {"a", {2026, 3, 2}}}), "build 1 has the name");
+  EXPECT_REFUSED(Search({{"a", {2026, 2, 30}}}), "isn't a valid Date");
+  EXPECT_REFUSED(Search({{"\xff", {2026, 3, 1}}}), "isn't of its type");
+}
+
+static void a_search_outlives_bad_arguments() {
+  Search search(nightlies(3));
+  search.record(2, Outcome::crash);
+  EXPECT_REFUSED(search.record(3, Outcome::crash), "there's no build 3");
+  EXPECT_REFUSED(search.record(0, Outcome(9)), "isn't of its type");
+
+  search.record(1, Outcome::clean);
+  EXPECT(search.history().size() == 2);
+}
+
+int main() {
+  trials_are_kept();
+  bad_builds_throw();
+  a_search_outlives_bad_arguments();
+}
