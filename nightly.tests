@@ -7,6 +7,10 @@ test "a search needs builds, from oldest to newest, each with its own name" {
   expect Search.new(builds_on([0, 0, 9])).builds() == builds_on([0, 0, 9])
 }
 
+test "the rarest crash has to be intermittent" {
+  expect Search.new(nightlies(2), each(1, 0, Int.min_value())) fails :bad_rarity
+}
+
 test "trials are kept in order, and counted for each build" {
   var search = Search.new(nightlies(3))
   search.record(2, :crash)

@@ -1,13 +1,19 @@
 // Why a call is refused. All calls share this type, so that C++ handles failures in one place.
 
 // A case that holds an integer names a build by its position.
-pub type Problem = no_builds | out_of_order(Size) | repeated_name(Size) | no_such_build(Int)
+pub type Problem =
+  | no_builds
+  | out_of_order(Size)
+  | repeated_name(Size)
+  | bad_rarity
+  | no_such_build(Int)
 
 export fn Problem.message(self) -> Text {
   match self {
     :no_builds => "there are no builds"
     :out_of_order(build) => "build {build} is older than the one before it"
     :repeated_name(build) => "build {build} has the name of an earlier one"
+    :bad_rarity => "the rarest crash must be one in 2 or more runs"
     :no_such_build(build) => "there's no build {build}"
   }
 }

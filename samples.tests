@@ -2,6 +2,7 @@
 
 import time { Date }
 import ./builds { Build }
+import ./model { Model }
 import ./nightly { Search }
 import ./trials { Outcome }
 
@@ -18,4 +19,30 @@ pub fn nightlies(count: Size) -> List<Build> { builds_on(List.filled_by(count, d
 
 pub fn repeat(edit search: Search, build: Int, outcome: Outcome, count: Int) {
   for _ in 0..count { search.record(build, outcome) }
+}
+
+// A generated search. It has few builds, so that its trials often name the same one.
+pub data Case { gaps: Gaps, rarity: SmallRarity, trials: Trials }
+pub data AnyTrial { pick: u8, outcome: Outcome }
+
+pub type Gaps = List<u8> where it.size <= 7
+pub type SmallRarity = Int where 2 <= it <= 1000
+pub type Trials = List<AnyTrial> where it.size <= 40
+
+pub fn Case.days(self) -> List<Int> {
+  List.filled_by(@gaps.size + 1, at => @gaps[..at].sum(gap => Int(gap)))
+}
+
+pub fn Case.build(self, pick: u8) -> Int { Int(pick) % (@gaps.size + 1) }
+
+pub fn Case.search(self) -> Search {
+  var search = Search.new(builds_on(@days()), @rarity)
+  for trial in @trials { search.record(@build(trial.pick), trial.outcome) }
+  search
+}
+
+pub fn Case.model(self) -> Model {
+  var model = Model.new(@days(), @rarity)
+  for trial in @trials { model = model.after(@build(trial.pick), trial.outcome) }
+  model
 }

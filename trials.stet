@@ -25,6 +25,10 @@ pub fn runs_by_build(trials: [Trial], build_count: Size) -> List<Runs> {
     runs.crashes == times(trials, build, :crash) and runs.clean == times(trials, build, :clean)
   }
 
+  claim every trial in trials {
+    if trial.outcome == :crash { result[trial.build].crashes > 0 }
+  }
+
   var runs = List.filled(build_count, Runs {})
   for at, trial in trials {
     invariant runs.size == build_count

@@ -70,13 +70,13 @@ inline std::string into_string(nightly_Text text) {
 // A search can be moved but not copied. Nothing else may use it while `record` runs.
 class Search {
  public:
-  explicit Search(const std::vector<Build> &builds) {
+  explicit Search(const std::vector<Build> &builds, int64_t rarity = nightly_default_rarity) {
     std::vector<nightly_Build> lent;
     for (const Build &build : builds) {
       lent.push_back({{build.name.data(), build.name.size(), 0}, build.date});
     }
-    adopt(detail::call<nightly_SearchOrProblem>(nightly_try_Search_new,
-                                                nightly_BuildSlice{lent.data(), lent.size()}));
+    nightly_BuildSlice slice{lent.data(), lent.size()};
+    adopt(detail::call<nightly_SearchOrProblem>(nightly_try_Search_new, slice, rarity));
   }
 
   std::vector<Build> builds() const {
@@ -108,6 +108,12 @@ class Search {
     auto runs = detail::call<nightly_RunsList>(nightly_try_Search_runs, handle());
     auto guard = detail::drop_later(runs, nightly_drop_RunsList);
     return {runs.data, runs.data + runs.size};
+  }
+
+  std::vector<double> chances() const {
+    auto chances = detail::call<nightly_F64List>(nightly_try_Search_chances, handle());
+    auto guard = detail::drop_later(chances, nightly_drop_F64List);
+    return {chances.data, chances.data + chances.size};
   }
 
  private:

@@ -49,8 +49,19 @@ static void trials_are_kept() {
   EXPECT_REFUSED(search.runs(), "moved");
 }
 
+static void only_a_crash_rules_a_build_out() {
+  Search search(nightlies(3));
+  search.record(0, Outcome::clean);
+  search.record(1, Outcome::crash);
+
+  std::vector<double> chances = search.chances();
+  EXPECT(chances.size() == 4 && 0 < chances[0] && chances[0] < chances[1]);
+  EXPECT(chances[2] == 0 && chances[3] == 0);
+}
+
 static void bad_builds_throw() {
   EXPECT_REFUSED(Search(nightlies(0)), "there are no builds");
+  EXPECT_REFUSED(Search(nightlies(2), 1), "the rarest crash");
   EXPECT_REFUSED(Search({{"b", {2026, 3, 2}}, {"a", {2026, 3, 1}}}), "build 1 is older");
   EXPECT_REFUSED(Search({{"a", {2026, 3, 1}}, {"a", {2026, 3, 2}}}), "build 1 has the name");
   EXPECT_REFUSED(Search({{"a", {2026, 2, 30}}}), "isn't a valid Date");
@@ -69,6 +80,7 @@ static void a_search_outlives_bad_arguments() {
 
 int main() {
   trials_are_kept();
+  only_a_crash_rules_a_build_out();
   bad_builds_throw();
   a_search_outlives_bad_arguments();
 }

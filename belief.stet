@@ -1,0 +1,124 @@
+// Weighs where the fault began together with how often it crashes.
+//
+// A *start* is the position of the first build that has the fault. With n builds there are n + 1
+// of them: 0 also covers a fault that's older than every build, and n means that no build has it.
+// Builds before the start never crash, and the rest all crash at one unknown rate.
+
+import ./builds { Build }
+import ./trials { Runs }
+
+// The rarest crash that's allowed for, as one in this many runs.
+pub type Rarity = Int where it >= 2
+
+// What's believed about one start. `crash_rate` is the expected rate, if the fault began there.
+pub data Start { chance: F64, crash_rate: F64 }
+
+// Returns the position of the oldest build that has crashed, or the number of builds if none has.
+// That's the last start that's still possible.
+pub fn last_start(runs: [Runs]) -> Size {
+  claim result <= runs.size
+  claim every build in 0..result { runs[build].crashes == 0 }
+  claim result == runs.size or runs[result].crashes > 0
+
+  runs.find_where(each_runs => each_runs.crashes > 0) else runs.size
+}
+
+// Returns what's believed about each start, given each build's runs.
+pub fn weigh(builds: [Build], runs: [Runs], rarity: Rarity) -> List<Start> {
+  proved require runs.size == builds.size >= 1
+
+  claim result.size == builds.size + 1
+  claim every at, start in result {
+    if at <= last_start(runs) { start.chance > 0.0 } else { start.chance == 0.0 }
+  }
+
+  fits = fit_each_start(runs, crash_rates(rarity))
+  last = last_start(runs)
+
+  // The last start has the fewest clean runs to explain, so its fit is the best. Measuring from it
+  // keeps the weights from all underflowing.
+  weights = List.filled_by(last + 1, at => {
+    prior_weight(builds, at) * (fits[at].log_likelihood - fits[last].log_likelihood).exp()
+  })
+
+  total = weights.sum()
+  List.filled_by(fits.size, at => Start {
+    chance: if at <= last { above_zero(weights[at] / total) } else { 0.0 },
+    crash_rate: fits[at].crash_rate,
+  })
+}
+
+// Only a crash rules a start out, so a chance that's too small for a float is rounded up.
+fn above_zero(chance: F64) -> F64 {
+  if chance > F64.smallest_normal() { chance } else { F64.smallest_normal() }
+}
+
+// Before any trial, a build is as suspect as the number of days of changes that it brought in. Each
+// end also gets a share, since the fault may lie outside the builds.
+fn prior_weight(builds: [Build], start: Size) -> F64 {
+  days = if 0 < start < builds.size {
+    days_between(builds[start - 1], builds[start])
+  } else {
+    days_between(builds[0], builds[builds.size - 1]) * outside_share
+  }
+
+  max(days, 1.0)
+}
+
+const outside_share = 0.05
+
+fn days_between(older: Build, newer: Build) -> F64 {
+  F64(Int(newer.date.day_number()) - Int(older.date.day_number()))
+}
+
+// This is below 1 so that even a build with the fault can always run clean.
+const highest_rate = 0.95
+const rate_step = 0.8
+
+data Rate { value: F64, log_of_crash: F64, log_of_clean: F64 }
+
+// Returns the rates that are weighed, which all begin equally likely. Each is a fixed fraction of
+// the last. Evenly spaced ones would favor frequent crashes, and a search for a rare one would then
+// trust its clean runs too soon.
+fn crash_rates(rarity: Rarity) -> List<Rate> {
+  var rates = List<Rate>(), value = highest_rate
+  loop {
+    rates.push(Rate { value, log_of_crash: value.ln(), log_of_clean: (-value).log1p() })
+    if value <= 1.0 / F64(rarity) { return rates }
+    value *= rate_step
+  }
+}
+
+// How well a start explains the runs, over all the rates, and the rate that it implies.
+data Fit { log_likelihood: F64, crash_rate: F64 }
+
+// Each start is fitted to the runs of the builds that it says have the fault.
+fn fit_each_start(runs: [Runs], rates: [Rate]) -> List<Fit> {
+  claim result.size == runs.size + 1
+
+  var faulty = Runs {}
+  var fits = List.filled(runs.size + 1, fit(faulty, rates))
+  for at, build in reverse runs {
+    faulty.crashes += build.crashes
+    faulty.clean += build.clean
+    fits[at] = if build == Runs {} { fits[at + 1] } else { fit(faulty, rates) }
+  }
+
+  fits
+}
+
+fn fit(runs: Runs, rates: [Rate]) -> Fit {
+  logs = rates.map(rate => {
+    F64(runs.crashes) * rate.log_of_crash + F64(runs.clean) * rate.log_of_clean
+  })
+
+  peak = logs.max() else panic("there's always a rate")
+  var total = 0.0, rate_total = 0.0
+  for at, rate in rates {
+    likelihood = (logs[at] - peak).exp()
+    total += likelihood
+    rate_total += likelihood * rate.value
+  }
+
+  Fit { log_likelihood: peak + total.ln(), crash_rate: rate_total / total }
+}

@@ -1,0 +1,50 @@
+import ./nightly { Search }
+import ./samples { Case, builds_on, nightlies, repeat }
+
+test "the chances are those of a plain table of starts and rates" (case: Case) {
+  model = case.model()
+  for start, chance in case.search().chances() {
+    expected = model.chance_within(start, start)
+    expect (chance - expected).abs() <= expected * 1e-9
+  }
+}
+
+test "a build that follows a gap has more changes in it, and so is more suspect" {
+  chances = Search.new(builds_on([0, 1, 1, 7])).chances()
+  expect chances == [0.1, 0.1, 0.1, 0.6, 0.1]
+}
+
+test "a clean run counts against a build by at most 20 to 1" (case: Case, pick: u8) {
+  var search = case.search()
+  before = search.chances()
+  search.record(case.build(pick), :clean)
+  for start, chance in search.chances() { expect chance >= before[start] / 20.000001 }
+}
+
+test "a clean run counts for more when the crash is known to be frequent" {
+  var frequent = Search.new(nightlies(2)), rare = Search.new(nightlies(2))
+  repeat(edit frequent, 1, :crash, 10)
+  repeat(edit rare, 1, :crash, 10)
+  repeat(edit rare, 1, :clean, 490)
+  frequent.record(0, :clean)
+  rare.record(0, :clean)
+
+  expect 0.05 < frequent.chances()[0] < 0.08
+  expect rare.chances()[0].is_near(0.98 / 1.98, 0.001)
+}
+
+test "an unusable build changes no chance" (case: Case, pick: u8) {
+  var search = case.search()
+  search.record(case.build(pick), :unusable)
+  expect search.chances() == case.search().chances()
+}
+
+test "a build that thousands of clean runs spoke for is blamed as soon as it crashes" {
+  var search = Search.new(nightlies(3), each(2, 200, Int.max_value()))
+  repeat(edit search, 2, :crash, 5000)
+  repeat(edit search, 0, :clean, 5000)
+  expect 0.0 < search.chances()[0] < 1e-300
+
+  search.record(0, :crash)
+  expect search.chances() == [1.0, 0.0, 0.0, 0.0]
+}

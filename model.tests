@@ -1,0 +1,55 @@
+// A slow, plain version of the probabilities. It keeps a chance for every pair of a start and a
+// rate, and applies Bayes' rule after each trial. It calls nothing of the library's.
+
+import ./trials { Outcome }
+
+pub data Guess { start: Int, rate: F64, chance: F64 }
+pub data Model { guesses: List<Guess> }
+
+// Begins with builds that were made on these days.
+pub fn Model.new(days: [Int], rarity: Int) -> Model {
+  var rates: List<F64> = [0.95]
+  while rates[rates.size - 1] * F64(rarity) > 1.0 { rates.push(0.95 * 0.8.powi(rates.size)) }
+
+  outside = F64(days[days.size - 1] - days[0]) / 20.0
+  var guesses = List<Guess>()
+  for start in 0..=days.size {
+    weight = if start == 0 or start == days.size {
+      outside
+    } else {
+      F64(days[start] - days[start - 1])
+    }
+
+    for rate in rates {
+      guesses.push(Guess { start, rate, chance: max(weight, 1.0) })
+    }
+  }
+
+  normalized(guesses)
+}
+
+fn normalized(guesses: [Guess]) -> Model {
+  total = guesses.sum(guess => guess.chance)
+  Model { guesses: guesses.map(guess => Guess { ..guess, chance: guess.chance / total }) }
+}
+
+fn Guess.chance_of(self, build: Int, outcome: Outcome) -> F64 {
+  crash = if build >= @start { @rate } else { 0.0 }
+  match outcome {
+    :crash => crash
+    :clean => 1.0 - crash
+    :unusable => 1.0
+  }
+}
+
+pub fn Model.after(self, build: Int, outcome: Outcome) -> Model {
+  normalized(@guesses.map(guess => Guess {
+    ..guess,
+    chance: guess.chance * guess.chance_of(build, outcome),
+  }))
+}
+
+// Returns the chance that the start is from `first` to `last`.
+pub fn Model.chance_within(self, first: Int, last: Int) -> F64 {
+  @guesses.sum(guess => if first <= guess.start <= last { guess.chance } else { 0.0 })
+}
