@@ -4,7 +4,8 @@
 import ./belief { Rarity, weigh }
 import ./builds { Build, find_problem }
 import ./problems { Problem }
-import ./trials { Outcome, Runs, Trial, all_within, runs_by_build, times }
+import ./range { Report, likely_range }
+import ./trials { is_usable, usable_builds, Outcome, Runs, Trial, all_within, runs_by_build, times }
 
 // A search holds only what it was told. Every answer is worked out from that, so none can be stale.
 pub type Search { builds: List<Build>, rarity: Rarity, trials: List<Trial> }
@@ -69,4 +70,53 @@ export fn Search.chances(self) -> List<F64> {
   }
 
   weigh(@builds, @runs(), @rarity).map(start => start.chance)
+}
+
+// Returns the narrowest range of builds in which the fault began, with at least this confidence,
+// such as 0.95. The search is over once the report says that it's settled.
+export fn Search.report(self, confidence: F64) -> Report fails Problem {
+  claim succeeds == (0.0 < confidence < 1.0)
+  claim if succeeds { result.confidence >= confidence }
+
+  // The range ends at the oldest build that has crashed, and begins after one that ran clean.
+  claim if succeeds and result.first_bad is some(bad) { times(@trials, bad, :crash) >= 1 }
+  claim if succeeds and result.last_good is some(good) { times(@trials, good, :clean) >= 1 }
+  claim if succeeds {
+    every build in 0..(result.first_bad else @builds.size) { times(@trials, build, :crash) == 0 }
+  }
+
+  // It's settled when there's nothing left to try between those two.
+  claim if succeeds {
+    result.is_settled
+      == every build in (result.last_good else -1) + 1..(result.first_bad else @builds.size) {
+        not is_usable(@trials, build)
+      }
+  }
+
+  // A build that has never run is never told apart from the next one.
+  claim if succeeds {
+    every build in 0..@builds.size {
+      if times(@trials, build, :crash) + times(@trials, build, :clean) == 0 {
+        result.includes(build) == result.includes(build + 1)
+      }
+    }
+  }
+
+  // No build is cleared by one clean run, or in spite of a crash.
+  claim if succeeds and result.last_good is some(good) {
+    good < (result.first_bad else @builds.size)
+      and (times(@trials, good, :clean) >= 2
+        or any newer in good + 1..(result.first_bad else @builds.size) {
+          times(@trials, newer, :clean) >= 1
+        })
+  }
+
+  if not 0.0 < confidence < 1.0 { fail :bad_confidence }
+  runs = @runs()
+  likely_range(
+    weigh(@builds, runs, @rarity),
+    runs,
+    usable_builds(@trials, @builds.size),
+    confidence,
+  )
 }

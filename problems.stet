@@ -7,6 +7,7 @@ pub type Problem =
   | repeated_name(Size)
   | bad_rarity
   | no_such_build(Int)
+  | bad_confidence
 
 export fn Problem.message(self) -> Text {
   match self {
@@ -15,5 +16,6 @@ export fn Problem.message(self) -> Text {
     :repeated_name(build) => "build {build} has the name of an earlier one"
     :bad_rarity => "the rarest crash must be one in 2 or more runs"
     :no_such_build(build) => "there's no build {build}"
+    :bad_confidence => "the confidence must be above 0 and below 1"
   }
 }

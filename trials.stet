@@ -46,3 +46,31 @@ pub fn runs_by_build(trials: [Trial], build_count: Size) -> List<Runs> {
 
   runs
 }
+
+// A build is usable unless its latest trial said that it wasn't. So one that had a bad download
+// comes back as soon as somebody runs it.
+pub spec fn is_usable(trials: [Trial], build: Int) -> Bool {
+  latest = trials.last() else return true
+  if latest.build == build {
+    latest.outcome != :unusable
+  } else {
+    is_usable(trials[..trials.size - 1], build)
+  }
+}
+
+pub fn usable_builds(trials: [Trial], build_count: Size) -> List<Bool> {
+  proved require all_within(trials, build_count)
+
+  claim result.size == build_count
+  claim every build in 0..build_count { result[build] == is_usable(trials, build) }
+
+  var usable = List.filled(build_count, true)
+  for at, trial in trials {
+    invariant usable.size == build_count
+    invariant every build in 0..build_count { usable[build] == is_usable(trials[..at], build) }
+
+    usable[trial.build] = trial.outcome != :unusable
+  }
+
+  usable
+}

@@ -4,6 +4,7 @@
 
 #include <cstdint>
 #include <memory>
+#include <optional>
 #include <stdexcept>
 #include <string>
 #include <vector>
@@ -39,6 +40,15 @@ struct Trial {
   Outcome outcome;
 };
 
+// The fault began after `last_good`, and no later than `first_bad`.
+struct Report {
+  std::optional<int64_t> last_good;  // Without one, the fault may be older than every build.
+  std::optional<int64_t> first_bad;  // Without one, nothing has crashed.
+  double confidence;
+  std::optional<double> crash_rate;
+  bool is_settled;  // No usable build is left between the two ends.
+};
+
 namespace detail {
 
 // Makes a call through its `try` form, so that an argument such as February 30 throws, where the
@@ -54,6 +64,11 @@ Result call(Function function, Arguments... arguments) {
 template <class T>
 auto drop_later(T &value, void (*drop)(T *)) {
   return std::unique_ptr<T, void (*)(T *)>(&value, drop);
+}
+
+template <class OrNone>
+auto to_optional(const OrNone &maybe) {
+  return maybe.is_some ? std::optional(maybe.value) : std::nullopt;
 }
 
 inline std::string into_string(nightly_Text text) {
@@ -114,6 +129,16 @@ class Search {
     auto chances = detail::call<nightly_F64List>(nightly_try_Search_chances, handle());
     auto guard = detail::drop_later(chances, nightly_drop_F64List);
     return {chances.data, chances.data + chances.size};
+  }
+
+  Report report(double confidence) const {
+    auto result =
+        detail::call<nightly_ReportOrProblem>(nightly_try_Search_report, handle(), confidence);
+    if (result.kind == nightly_ReportOrProblem_failed) detail::refuse(result.failed);
+
+    const nightly_Report &report = result.ok;
+    return {detail::to_optional(report.last_good), detail::to_optional(report.first_bad),
+            report.confidence, detail::to_optional(report.crash_rate), report.is_settled};
   }
 
  private:

@@ -59,6 +59,21 @@ static void only_a_crash_rules_a_build_out() {
   EXPECT(chances[2] == 0 && chances[3] == 0);
 }
 
+static void an_unusable_build_stays_in_the_range() {
+  Search search(nightlies(4));
+  nightly::Report report = search.report(0.95);
+  EXPECT(!report.last_good && !report.first_bad && !report.crash_rate && !report.is_settled);
+
+  search.record(2, Outcome::unusable);
+  for (int run = 0; run < 10; run++) {
+    search.record(1, Outcome::clean);
+    search.record(3, Outcome::crash);
+  }
+  report = search.report(0.95);
+  EXPECT(report.last_good == 1 && report.first_bad == 3 && report.is_settled);
+  EXPECT(report.confidence > 0.999 && report.crash_rate > 0.8);
+}
+
 static void bad_builds_throw() {
   EXPECT_REFUSED(Search(nightlies(0)), "there are no builds");
   EXPECT_REFUSED(Search(nightlies(2), 1), "the rarest crash");
@@ -73,6 +88,7 @@ static void a_search_outlives_bad_arguments() {
   search.record(2, Outcome::crash);
   EXPECT_REFUSED(search.record(3, Outcome::crash), "there's no build 3");
   EXPECT_REFUSED(search.record(0, Outcome(9)), "isn't of its type");
+  EXPECT_REFUSED(search.report(95), "the confidence");
 
   search.record(1, Outcome::clean);
   EXPECT(search.history().size() == 2);
@@ -81,6 +97,7 @@ static void a_search_outlives_bad_arguments() {
 int main() {
   trials_are_kept();
   only_a_crash_rules_a_build_out();
+  an_unusable_build_stays_in_the_range();
   bad_builds_throw();
   a_search_outlives_bad_arguments();
 }

@@ -1,0 +1,75 @@
+// Turns the chances into the range of builds that's reported.
+
+import ./belief { Start, last_start }
+import ./trials { Runs }
+
+// The fault began after `last_good`, and no later than `first_bad`.
+pub data Report {
+  // A build that ran clean, and probably doesn't have the fault. If it's none, the fault may be
+  // older than every build.
+  last_good: Size?,
+  // The oldest build that has crashed. If it's none, it may be that no build has the fault.
+  first_bad: Size?,
+  // The chance that the range is right.
+  confidence: F64,
+  // Roughly what share of a faulty build's runs crash, once there has been a crash.
+  crash_rate: F64?,
+  // True if no usable build is left between the two ends, so that the range can't be narrowed.
+  is_settled: Bool,
+}
+
+pub spec fn Report.includes(self, start: Int) -> Bool {
+  (@last_good else -1) < start and start <= (@first_bad else start)
+}
+
+// Returns the narrowest range that has the wanted confidence.
+//
+// Only a run of a build can tell a start at that build from the one just after it. So a range ends
+// only at builds that have run, whatever the dates or the chances suggest.
+pub fn likely_range(starts: [Start], runs: [Runs], usable: [Bool], wanted: F64) -> Report {
+  proved require starts.size == runs.size + 1, usable.size == runs.size, wanted <= 1.0
+
+  claim (result.first_bad else runs.size) == last_start(runs)
+  claim (result.first_bad is none) == (last_start(runs) == runs.size)
+  claim if result.last_good is some(good) { good < last_start(runs) and is_vouched_for(runs, good) }
+  claim result.confidence >= wanted
+  claim result.is_settled
+    == every build in (result.last_good else -1) + 1..last_start(runs) { not usable[build] }
+
+  last = last_start(runs)
+  newest_clean = runs[..last].find_last_where(each_runs => each_runs.clean > 0)
+
+  var last_good: Size? = none, confidence = 1.0, left_out = 0.0
+  for at, build in runs[..last] {
+    invariant confidence >= wanted
+    invariant if last_good is some(good) { good < last and is_vouched_for(runs, good) }
+
+    left_out += starts[at].chance
+
+    // A long gap between dates can make one clean run look like enough, and it never is.
+    can_end_here = build.clean >= 2 or (build.clean == 1 and newest_clean != at)
+    if can_end_here and 1.0 - left_out >= wanted { (last_good, confidence) = (at, 1.0 - left_out) }
+  }
+
+  has_crashed = last < runs.size
+  first_suspect = if last_good is some(good) { good + 1 } else { 0 }
+  Report {
+    last_good,
+    first_bad: if has_crashed { last } else { none },
+    confidence,
+    crash_rate: if has_crashed {
+      starts.sum(start => start.chance * start.crash_rate)
+    } else {
+      none
+    },
+    is_settled: not usable[first_suspect..last].has(true),
+  }
+}
+
+// The build ran clean, and so did it again or a newer one from before the first crash.
+spec fn is_vouched_for(runs: [Runs], build: Int) -> Bool {
+  0 <= build < runs.size
+    and runs[build].clean >= 1
+    and (runs[build].clean >= 2
+      or any newer in build + 1..last_start(runs) { runs[newer].clean >= 1 })
+}

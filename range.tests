@@ -1,0 +1,88 @@
+import ./nightly { Search }
+import ./samples { Case, builds_on, nightlies, repeat }
+
+test "with no trials, the range is everything" {
+  expect Search.new(nightlies(5)).report(0.5) == Report {
+    last_good: none,
+    first_bad: none,
+    confidence: 1.0,
+    crash_rate: none,
+    is_settled: false,
+  }
+}
+
+test "a confidence has to be between 0 and 1" {
+  expect Search.new(nightlies(2))
+    .report(each(0.0, 1.0, -0.5, 95.0, F64.nan())) fails :bad_confidence
+}
+
+// Build 5 crashes half of the time, and build 1 has run clean often enough to be trusted.
+fn bracketed() -> Search {
+  var search = Search.new(nightlies(8))
+  repeat(edit search, 5, :crash, 20)
+  repeat(edit search, 5, :clean, 20)
+  repeat(edit search, 1, :clean, 20)
+  search
+}
+
+test "more confidence takes a wider range" {
+  var search = bracketed()
+  repeat(edit search, 4, :clean, 5)
+
+  loose = search.report(0.8)
+  expect loose.last_good == 4 and loose.first_bad == 5 and loose.is_settled
+  strict = search.report(0.99)
+  expect strict.last_good == 1 and strict.first_bad == 5 and not strict.is_settled
+}
+
+test "the crash rate is estimated from the builds that have the fault" {
+  rate = bracketed().report(0.95).crash_rate else panic("there was a crash")
+  expect rate.is_near(0.5, 0.02)
+}
+
+test "unusable builds stay in the range together, until one of them runs" {
+  var search = bracketed()
+  for build in 2..=4 { search.record(build, :unusable) }
+
+  // Even a range that only has to be right one time in ten doesn't guess among them.
+  report = search.report(each(0.1, 0.95))
+  expect report.last_good == 1 and report.first_bad == 5 and report.is_settled
+
+  search.record(3, :clean)
+  expect not search.report(0.95).is_settled
+}
+
+test "one clean run doesn't clear a build, even when the dates favor the next" {
+  var search = Search.new(builds_on([0, 1000]))
+  repeat(edit search, 1, :crash, 50)
+  search.record(0, :clean)
+  expect search.chances()[1] > 0.99
+  expect search.report(0.95).last_good is none
+
+  search.record(0, :clean)
+  expect search.report(0.95).last_good == 0
+}
+
+test "a crash on a build that had been cleared moves the range back" {
+  var search = bracketed()
+  search.record(1, :crash)
+  report = search.report(0.95)
+  expect report.last_good is none and report.first_bad == 1
+}
+
+test "the confidence is the model's, and no narrower range would do" (case: Case, level: u8) {
+  wanted = (F64(level) + 0.5) / 256.0
+  search = case.search()
+  model = case.model()
+  report = search.report(wanted)
+  first = (report.last_good else -1) + 1
+  last = report.first_bad else search.builds().size
+  expect report.confidence.is_near(model.chance_within(first, last), 1e-9)
+
+  clean = search.history().filter(trial => trial.outcome == :clean and trial.build < last)
+  for trial in clean {
+    if trial.build >= first and clean.count(other => other.build >= trial.build) >= 2 {
+      expect model.chance_within(trial.build + 1, last) < wanted + 1e-9
+    }
+  }
+}
