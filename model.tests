@@ -53,3 +53,18 @@ pub fn Model.after(self, build: Int, outcome: Outcome) -> Model {
 pub fn Model.chance_within(self, first: Int, last: Int) -> F64 {
   @guesses.sum(guess => if first <= guess.start <= last { guess.chance } else { 0.0 })
 }
+
+// Returns how many bits of doubt there are about the start.
+fn Model.doubt(self) -> F64 {
+  var chances = Map<Int, F64>()
+  for guess in @guesses { chances.get_or_insert(guess.start, 0.0) += guess.chance }
+  chances.values().sum(chance => if chance > 0.0 { -chance * chance.log2() } else { 0.0 })
+}
+
+// Returns how much of that doubt a run of this build is expected to remove.
+pub fn Model.expected_bits(self, build: Int) -> F64 {
+  @doubt() - [Outcome.crash, :clean].sum(outcome => {
+    @guesses.sum(guess => guess.chance * guess.chance_of(build, outcome))
+      * @after(build, outcome).doubt()
+  })
+}

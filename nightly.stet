@@ -3,6 +3,7 @@
 
 import ./belief { Rarity, weigh }
 import ./builds { Build, find_problem }
+import ./choice { Suggestion, best_trial, expected_bits }
 import ./problems { Problem }
 import ./range { Report, likely_range }
 import ./trials { is_usable, usable_builds, Outcome, Runs, Trial, all_within, runs_by_build, times }
@@ -119,4 +120,33 @@ export fn Search.report(self, confidence: F64) -> Report fails Problem {
     usable_builds(@trials, @builds.size),
     confidence,
   )
+}
+
+// Suggests the trial with the most expected information per minute, or none if no build is usable.
+// `fetch_minutes` has a quote for each build, which is 0 for one that's at hand. `run_minutes` is
+// how long one run takes.
+export fn Search.next_trial(self, fetch_minutes: [F64], run_minutes: F64) -> Suggestion?
+    fails Problem {
+  claim succeeds
+    == (fetch_minutes.size == @builds.size
+      and 0.0 < run_minutes < F64.infinity()
+      and every minutes in fetch_minutes { 0.0 <= minutes < F64.infinity() })
+
+  claim if succeeds {
+    (result is none) == every build in 0..@builds.size { not is_usable(@trials, build) }
+  }
+
+  claim if succeeds and result is some(next) {
+    next.build < @builds.size and is_usable(@trials, next.build)
+  }
+
+  if fetch_minutes.size != @builds.size { fail :wrong_quote_count }
+  if fetch_minutes.find_where(minutes => not 0.0 <= minutes < F64.infinity()) is some(build) {
+    fail :bad_quote(build)
+  }
+
+  if not 0.0 < run_minutes < F64.infinity() { fail :bad_run_time }
+
+  bits = expected_bits(weigh(@builds, @runs(), @rarity))
+  best_trial(bits, usable_builds(@trials, @builds.size), fetch_minutes, run_minutes)
 }

@@ -8,6 +8,9 @@ pub type Problem =
   | bad_rarity
   | no_such_build(Int)
   | bad_confidence
+  | wrong_quote_count
+  | bad_quote(Size)
+  | bad_run_time
 
 export fn Problem.message(self) -> Text {
   match self {
@@ -17,5 +20,8 @@ export fn Problem.message(self) -> Text {
     :bad_rarity => "the rarest crash must be one in 2 or more runs"
     :no_such_build(build) => "there's no build {build}"
     :bad_confidence => "the confidence must be above 0 and below 1"
+    :wrong_quote_count => "there must be one quote for each build"
+    :bad_quote(build) => "the minutes to fetch build {build} must be finite, and 0 or more"
+    :bad_run_time => "the minutes for a run must be finite, and above 0"
   }
 }

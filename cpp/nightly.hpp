@@ -23,6 +23,7 @@ struct Error : std::runtime_error {
 
 using Date = nightly_Date;  // {year, month, day}
 using Runs = nightly_Runs;  // {crashes, clean}
+using Suggestion = nightly_Suggestion;  // {build, bits, minutes}
 
 struct Build {
   std::string name;
@@ -139,6 +140,15 @@ class Search {
     const nightly_Report &report = result.ok;
     return {detail::to_optional(report.last_good), detail::to_optional(report.first_bad),
             report.confidence, detail::to_optional(report.crash_rate), report.is_settled};
+  }
+
+  std::optional<Suggestion> next_trial(const std::vector<double> &fetch_minutes,
+                                       double run_minutes) const {
+    nightly_F64Slice quotes{fetch_minutes.data(), fetch_minutes.size()};
+    auto result = detail::call<nightly_SuggestionOrNoneOrProblem>(nightly_try_Search_next_trial,
+                                                                  handle(), quotes, run_minutes);
+    if (result.kind == nightly_SuggestionOrNoneOrProblem_failed) detail::refuse(result.failed);
+    return detail::to_optional(result.ok);
   }
 
  private:

@@ -74,6 +74,16 @@ static void an_unusable_build_stays_in_the_range() {
   EXPECT(report.confidence > 0.999 && report.crash_rate > 0.8);
 }
 
+static void quotes_steer_the_next_trial() {
+  Search search(nightlies(3));
+  EXPECT(search.next_trial({5, 5, 5}, 1).value().build == 1);
+  EXPECT(search.next_trial({5, 5, 0}, 1).value().build == 2);
+  EXPECT(search.next_trial({5, 5, 5}, 1).value().minutes == 6);
+
+  for (int build = 0; build < 3; build++) search.record(build, Outcome::unusable);
+  EXPECT(!search.next_trial({5, 5, 5}, 1));
+}
+
 static void bad_builds_throw() {
   EXPECT_REFUSED(Search(nightlies(0)), "there are no builds");
   EXPECT_REFUSED(Search(nightlies(2), 1), "the rarest crash");
@@ -89,6 +99,9 @@ static void a_search_outlives_bad_arguments() {
   EXPECT_REFUSED(search.record(3, Outcome::crash), "there's no build 3");
   EXPECT_REFUSED(search.record(0, Outcome(9)), "isn't of its type");
   EXPECT_REFUSED(search.report(95), "the confidence");
+  EXPECT_REFUSED(search.next_trial({}, 1), "one quote for each build");
+  EXPECT_REFUSED(search.next_trial({0, -1, 0}, 1), "to fetch build 1");
+  EXPECT_REFUSED(search.next_trial({0, 0, 0}, 0), "for a run");
 
   search.record(1, Outcome::clean);
   EXPECT(search.history().size() == 2);
@@ -98,6 +111,7 @@ int main() {
   trials_are_kept();
   only_a_crash_rules_a_build_out();
   an_unusable_build_stays_in_the_range();
+  quotes_steer_the_next_trial();
   bad_builds_throw();
   a_search_outlives_bad_arguments();
 }
