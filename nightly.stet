@@ -1,6 +1,7 @@
 // Finds the build in which an intermittent crash began. The caller fetches and runs the builds, and
 // the library weighs the results.
 
+import json { Json }
 import ./belief { Rarity, weigh }
 import ./builds { Build, find_problem }
 import ./choice { Suggestion, best_trial, expected_bits }
@@ -149,4 +150,28 @@ export fn Search.next_trial(self, fetch_minutes: [F64], run_minutes: F64) -> Sug
 
   bits = expected_bits(weigh(@builds, @runs(), @rarity))
   best_trial(bits, usable_builds(@trials, @builds.size), fetch_minutes, run_minutes)
+}
+
+data History is Json { builds: List<Build>, rarity: Rarity, trials: List<Trial> }
+
+spec fn Search.as_history(self) -> History {
+  History { builds: @builds, rarity: @rarity, trials: @trials }
+}
+
+// Returns the builds and every trial as JSON, for the caller to store and give to `resume`.
+export fn Search.save(self) -> Text {
+  claim json.spells(result, @as_history())
+
+  json.encode(History { builds: @builds, rarity: @rarity, trials: @trials })
+}
+
+// Carries on with a search that was saved. It keeps the builds that it was begun with.
+export fn Search.resume(saved: [u8]) -> Search fails Problem {
+  history = json.decode_saved<History>(saved) catch e { fail :unreadable_history("{e}") }
+  if find_problem(history.builds) is some(problem) { fail problem }
+  if history.trials.first_where(trial => trial.build >= history.builds.size) is some(trial) {
+    fail :no_such_build(trial.build)
+  }
+
+  Search { builds: history.builds, rarity: history.rarity, trials: history.trials }
 }

@@ -1,4 +1,4 @@
-import ./samples { builds_on, nightlies, repeat }
+import ./samples { Case, builds_on, nightlies, repeat }
 
 test "a search needs builds, from oldest to newest, each with its own name" {
   expect Search.new([]) fails :no_builds
@@ -26,4 +26,43 @@ test "a trial of a build that isn't there is refused" {
   build = each(-1, 3, Int.max_value())
   expect search.record(build, :crash) fails :no_such_build(build)
   expect search.history().is_empty()
+}
+
+// Histories like this one are on testers' disks, so later versions have to read it.
+const saved_history = `{"builds":[{"name":"a","date":"2026-03-01"},{"name":"b","date":"2026-03-04"}],"rarity":50,"trials":[{"build":1,"outcome":"crash"},{"build":0,"outcome":"clean"},{"build":0,"outcome":"unusable"}]}`
+
+test "a saved history is read, and written back the same" {
+  search = Search.resume(saved_history)
+  expect search.runs() == [Runs { clean: 1 }, Runs { crashes: 1 }]
+  expect search.report(0.95).is_settled
+  expect search.save() == saved_history
+}
+
+test "a resumed search is the one that was saved" (case: Case) {
+  expect Search.resume(case.search().save()) == case.search()
+}
+
+test "any name and date survive saving" (build: Build) {
+  expect Search.resume(Search.new([build]).save()).builds() == [build]
+}
+
+test "a history that was cut short is refused, and not resumed with fewer trials" {
+  size = each(0..saved_history.size)
+  expect Search.resume(saved_history[..size]) fails :unreadable_history(_)
+}
+
+test "a history that no search could have saved is refused" {
+  (part, damaged) = each(
+    ("clean", "fine"),
+    (`"build":1`, `"build":-1`),
+    ("03-04", "02-30"),
+    (`"rarity":50`, `"rarity":1`),
+    (`"trials"`, `"tries"`),
+    (`"rarity"`, `"from_a_newer_version":1,"rarity"`),
+  )
+  expect Search.resume(saved_history.replace(part, damaged)) fails :unreadable_history(_)
+
+  expect Search.resume(saved_history.replace(`"build":1`, `"build":2`)) fails :no_such_build(2)
+  expect Search.resume(saved_history.replace("03-04", "02-04")) fails :out_of_order(1)
+  expect Search.resume(saved_history.replace(`"b"`, `"a"`)) fails :repeated_name(1)
 }

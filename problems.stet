@@ -11,6 +11,7 @@ pub type Problem =
   | wrong_quote_count
   | bad_quote(Size)
   | bad_run_time
+  | unreadable_history(Text)
 
 export fn Problem.message(self) -> Text {
   match self {
@@ -23,5 +24,6 @@ export fn Problem.message(self) -> Text {
     :wrong_quote_count => "there must be one quote for each build"
     :bad_quote(build) => "the minutes to fetch build {build} must be finite, and 0 or more"
     :bad_run_time => "the minutes for a run must be finite, and above 0"
+    :unreadable_history(reason) => "the saved history can't be read: {reason}"
   }
 }

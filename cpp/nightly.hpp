@@ -78,6 +78,7 @@ inline std::string into_string(nightly_Text text) {
 }
 
 [[noreturn]] inline void refuse(nightly_Problem problem) {
+  auto guard = drop_later(problem, nightly_drop_Problem);
   throw Error(into_string(call<nightly_Text>(nightly_try_Problem_message, &problem)));
 }
 
@@ -93,6 +94,17 @@ class Search {
     }
     nightly_BuildSlice slice{lent.data(), lent.size()};
     adopt(detail::call<nightly_SearchOrProblem>(nightly_try_Search_new, slice, rarity));
+  }
+
+  static Search resume(const std::string &saved) {
+    nightly_Bytes bytes{reinterpret_cast<const uint8_t *>(saved.data()), saved.size()};
+    Search search;
+    search.adopt(detail::call<nightly_SearchOrProblem>(nightly_try_Search_resume, bytes));
+    return search;
+  }
+
+  std::string save() const {
+    return detail::into_string(detail::call<nightly_Text>(nightly_try_Search_save, handle()));
   }
 
   std::vector<Build> builds() const {
@@ -152,6 +164,8 @@ class Search {
   }
 
  private:
+  Search() = default;
+
   struct Drop {
     void operator()(nightly_Search *search) const {
       nightly_drop_Search(search);

@@ -84,6 +84,22 @@ static void quotes_steer_the_next_trial() {
   EXPECT(!search.next_trial({5, 5, 5}, 1));
 }
 
+static void a_saved_search_resumes() {
+  Search search(nightlies(3));
+  search.record(2, Outcome::crash);
+  search.record(0, Outcome::unusable);
+  for (int run = 0; run < 7; run++) search.record(1, Outcome::clean);
+
+  std::string saved = search.save();
+  Search resumed = Search::resume(saved);
+  EXPECT(resumed.runs().at(1).clean == 7 && resumed.history().size() == 9);
+  EXPECT(resumed.chances() == search.chances() && resumed.save() == saved);
+
+  EXPECT_REFUSED(Search::resume(saved.substr(0, saved.size() - 1)), "can't be read");
+  EXPECT_REFUSED(Search::resume("\xff"), "can't be read");
+  EXPECT_REFUSED(Search::resume(""), "can't be read");
+}
+
 static void bad_builds_throw() {
   EXPECT_REFUSED(Search(nightlies(0)), "there are no builds");
   EXPECT_REFUSED(Search(nightlies(2), 1), "the rarest crash");
@@ -112,6 +128,7 @@ int main() {
   only_a_crash_rules_a_build_out();
   an_unusable_build_stays_in_the_range();
   quotes_steer_the_next_trial();
+  a_saved_search_resumes();
   bad_builds_throw();
   a_search_outlives_bad_arguments();
 }
