@@ -1,10 +1,39 @@
 // Rules that take more than one call to state. Nothing runs these functions.
 
 import ./nightly { Search }
+import ./range { Report }
 
 // Whatever is saved can be resumed, with nothing lost or changed.
 pub fn resumes_exactly(search: Search) -> Bool {
   claim succeeds and result
 
   Search.resume(search.save()) == search
+}
+
+// Reporting a build as unusable moves no chance, and neither end of the range, nor its confidence.
+pub fn unusable_is_no_evidence(search: Search, build: Int, confidence: F64) -> ProofOnly<Bool> {
+  claim if succeeds { result }
+
+  var later = copy search
+  later.record(build, :unusable)
+  prove later.runs() == search.runs()
+
+  was = search.report(confidence)
+  now = later.report(confidence)
+  proof_only(
+    identical(later.chances(), search.chances())
+      and identical(now, Report { ..was, is_settled: now.is_settled })
+  )
+}
+
+// Every start that was possible before a clean run is still possible after it.
+pub fn clean_run_rules_nothing_out(search: Search, build: Int) -> ProofOnly<Bool> {
+  claim if succeeds { result }
+
+  var later = copy search
+  later.record(build, :clean)
+
+  was = search.chances()
+  now = later.chances()
+  proof_only(every start in 0..was.size { (now[start] > 0.0) == (was[start] > 0.0) })
 }

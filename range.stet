@@ -37,20 +37,7 @@ pub fn likely_range(starts: [Start], runs: [Runs], usable: [Bool], wanted: F64) 
     == every build in (result.last_good else -1) + 1..last_start(runs) { not usable[build] }
 
   last = last_start(runs)
-  newest_clean = runs[..last].find_last_where(each_runs => each_runs.clean > 0)
-
-  var last_good: Size? = none, confidence = 1.0, left_out = 0.0
-  for at, build in runs[..last] {
-    invariant confidence >= wanted
-    invariant if last_good is some(good) { good < last and is_vouched_for(runs, good) }
-
-    left_out += starts[at].chance
-
-    // A long gap between dates can make one clean run look like enough, and it never is.
-    can_end_here = build.clean >= 2 or (build.clean == 1 and newest_clean != at)
-    if can_end_here and 1.0 - left_out >= wanted { (last_good, confidence) = (at, 1.0 - left_out) }
-  }
-
+  (last_good, confidence) = newest_good_build(starts, runs, wanted)
   has_crashed = last < runs.size
   first_suspect = if last_good is some(good) { good + 1 } else { 0 }
   Report {
@@ -66,7 +53,33 @@ pub fn likely_range(starts: [Start], runs: [Runs], usable: [Bool], wanted: F64) 
   }
 }
 
-// The build ran clean, and so did it again or a newer one from before the first crash.
+// Returns the newest build that the range can begin after, and the chance that the fault does.
+fn newest_good_build(starts: [Start], runs: [Runs], wanted: F64) -> (Size?, F64) {
+  proved require starts.size == runs.size + 1, wanted <= 1.0
+
+  claim if result.0 is some(good) { good < last_start(runs) and is_vouched_for(runs, good) }
+  claim result.1 >= wanted
+
+  last = last_start(runs)
+  newest_clean = runs[..last].find_last_where(each_runs => each_runs.clean > 0)
+
+  var last_good: Size? = none, confidence = 1.0, left_out = 0.0
+  for at, build in runs[..last] {
+    invariant confidence >= wanted
+    invariant if last_good is some(good) { good < last and is_vouched_for(runs, good) }
+
+    left_out += starts[at].chance
+
+    // A long gap between dates can make one clean run look like enough, and it never is.
+    can_end_here = build.clean >= 2 or (build.clean == 1 and newest_clean != at)
+    if can_end_here and 1.0 - left_out >= wanted { (last_good, confidence) = (at, 1.0 - left_out) }
+  }
+
+  (last_good, confidence)
+}
+
+// The build ran clean, and has a second clean run to back that up, either its own or that of a
+// newer build from before the first crash.
 spec fn is_vouched_for(runs: [Runs], build: Int) -> Bool {
   0 <= build < runs.size
     and runs[build].clean >= 1
