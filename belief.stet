@@ -10,8 +10,9 @@ import ./trials { Runs }
 // The rarest crash that's allowed for, as one in this many runs.
 pub type Rarity = Int where it >= 2
 
-// What's believed about one start. `crash_rate` is the expected rate, if the fault began there.
-pub data Start { chance: F64, crash_rate: F64 }
+// What's believed about one start. If the fault began there, `rate_chances` has the chance of each
+// of the `crash_rates`, and `crash_rate` is their mean.
+pub data Start { chance: F64, rate_chances: List<F64>, crash_rate: F64 }
 
 // Returns the position of the oldest build that has crashed, or the number of builds if none has.
 // That's the last start that's still possible.
@@ -44,6 +45,7 @@ pub fn weigh(builds: [Build], runs: [Runs], rarity: Rarity) -> List<Start> {
   total = weights.sum()
   List.filled_by(fits.size, at => Start {
     chance: if at <= last { above_zero(weights[at] / total) } else { 0.0 },
+    rate_chances: fits[at].rate_chances,
     crash_rate: fits[at].crash_rate,
   })
 }
@@ -75,12 +77,12 @@ fn days_between(older: Build, newer: Build) -> F64 {
 const highest_rate = 0.95
 const rate_step = 0.8
 
-data Rate { value: F64, log_of_crash: F64, log_of_clean: F64 }
+pub data Rate { value: F64, log_of_crash: F64, log_of_clean: F64 }
 
 // Returns the rates that are weighed, which all begin equally likely. Each is a fixed fraction of
 // the last. Evenly spaced ones would favor frequent crashes, and a search for a rare one would then
 // trust its clean runs too soon.
-fn crash_rates(rarity: Rarity) -> List<Rate> {
+pub fn crash_rates(rarity: Rarity) -> List<Rate> {
   var rates = List<Rate>(), value = highest_rate
   loop {
     rates.push(Rate { value, log_of_crash: value.ln(), log_of_clean: (-value).log1p() })
@@ -89,8 +91,8 @@ fn crash_rates(rarity: Rarity) -> List<Rate> {
   }
 }
 
-// How well a start explains the runs, over all the rates, and the rate that it implies.
-data Fit { log_likelihood: F64, crash_rate: F64 }
+// How well a start explains the runs, over all the rates, and the rates that it implies.
+data Fit { log_likelihood: F64, rate_chances: List<F64>, crash_rate: F64 }
 
 // Each start is fitted to the runs of the builds that it says have the fault.
 fn fit_each_start(runs: [Runs], rates: [Rate]) -> List<Fit> {
@@ -113,12 +115,12 @@ fn fit(runs: Runs, rates: [Rate]) -> Fit {
   })
 
   peak = logs.max() else panic("there's always a rate")
-  var total = 0.0, rate_total = 0.0
-  for at, rate in rates {
-    likelihood = (logs[at] - peak).exp()
-    total += likelihood
-    rate_total += likelihood * rate.value
-  }
+  likelihoods = logs.map(log => (log - peak).exp())
+  total = likelihoods.sum()
+  rate_chances = likelihoods.map(likelihood => likelihood / total)
 
-  Fit { log_likelihood: peak + total.ln(), crash_rate: rate_total / total }
+  var crash_rate = 0.0
+  for at, rate in rates { crash_rate += rate_chances[at] * rate.value }
+
+  Fit { log_likelihood: peak + total.ln(), rate_chances, crash_rate }
 }

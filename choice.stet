@@ -1,93 +1,120 @@
 // Chooses the trial that's expected to say the most, per minute, about where the fault began.
+//
+// A build is fetched once and may be run many times. If one run had to pay for the whole fetch, a
+// search for a rare crash would stay on a poor build for hours to save a short download. So what's
+// compared is plans, each of which runs one build until it crashes or reaches a limit.
 
-import ./belief { Start }
+import math
+import ./belief { Rarity, Start, crash_rates }
 
+// The build to try next. The other fields describe the plan that made it the best, but the caller
+// needn't keep to that, and should ask again after each run.
 pub data Suggestion {
   build: Size,
-  // What the trial is expected to reveal about the start. One bit would halve the suspects.
+  // The plan is to run the build until it crashes, or has run this many times.
+  max_runs: Int,
+  // What learning whether it crashes is expected to reveal. One bit would halve the suspects.
   bits: F64,
-  // The time to fetch the build and run it once.
+  // How long the fetch and the runs are expected to take.
   minutes: F64,
 }
 
 fn Suggestion.bits_per_minute(self) -> F64 { @bits / @minutes }
 
-// Returns, for each build, the mutual information between the start and one run of that build. That
-// is how unsure its outcome is now, less how unsure it would still be if the start were known.
-//
-// What a run says about the rate counts only as far as it bears on the start. Otherwise the search
-// would keep running a build that it already has, just to measure the rate.
-pub fn expected_bits(starts: [Start]) -> List<F64> {
-  proved require starts.size >= 1
+// Returns the best plan for a usable build, or the first if several tie.
+pub fn best_plan(plans: [Suggestion], usable: [Bool]) -> Suggestion? {
+  proved require every plan in plans { plan.build < usable.size }
 
-  claim result.size == starts.size - 1
-
-  // A build can only crash under the starts at or before it, so both sums run along with the
-  // builds.
-  var crash_chance = 0.0, noise = 0.0, bits = List<F64>()
-  for start in starts[..starts.size - 1] {
-    crash_chance += start.chance * start.crash_rate
-    noise += start.chance * entropy(start.crash_rate)
-    bits.push(max(entropy(crash_chance) - noise, 0.0))  // Rounding can take it just below 0.
-  }
-
-  bits
-}
-
-// The bits in a run that crashes with this chance, which is always below 1.
-fn entropy(chance: F64) -> F64 {
-  if chance == 0.0 { return 0.0 }
-  -(chance * chance.ln() + (1.0 - chance) * (-chance).log1p()) / 2.0.ln()
-}
-
-// Returns the best trial of a usable build, and the oldest build's if several tie.
-pub fn best_trial(
-  bits: [F64],
-  usable: [Bool],
-  fetch_minutes: [F64],
-  run_minutes: F64,
-) -> Suggestion? {
-  proved require bits.size == usable.size, fetch_minutes.size == usable.size
-
-  claim (result is none) == every build in 0..usable.size { not usable[build] }
-  claim if result is some(best) {
-    is_best(best, bits, usable, fetch_minutes, run_minutes, usable.size)
-  }
+  claim (result is none) == every plan in plans { not usable[plan.build] }
+  claim if result is some(best) { is_best(best, plans, usable) }
 
   var best: Suggestion? = none
-  for build in 0..usable.size {
-    invariant (best is none) == every older in 0..build { not usable[older] }
-    invariant if best is some(leader) {
-      is_best(leader, bits, usable, fetch_minutes, run_minutes, build)
-    }
+  for at, plan in plans {
+    invariant (best is none) == every earlier in plans[..at] { not usable[earlier.build] }
+    invariant if best is some(leader) { is_best(leader, plans[..at], usable) }
 
-    if not usable[build] { continue }
-    trial = Suggestion { build, bits: bits[build], minutes: fetch_minutes[build] + run_minutes }
-    if best is not some(leader) or trial.bits_per_minute() > leader.bits_per_minute() {
-      best = trial
-    }
+    if not usable[plan.build] { continue }
+    if best is not some(leader) or plan.bits_per_minute() > leader.bits_per_minute() { best = plan }
   }
 
   best
 }
 
-// The suggestion is of a usable build, and none of the first `count` builds beats it.
-spec fn is_best(
-  best: Suggestion,
-  bits: [F64],
-  usable: [Bool],
+spec fn is_best(best: Suggestion, plans: [Suggestion], usable: [Bool]) -> Bool {
+  usable.get(best.build) == true
+    and (any plan in plans { identical(plan, best) })
+    and every plan in plans {
+      not (usable.get(plan.build) == true and plan.bits / plan.minutes > best.bits / best.minutes)
+    }
+}
+
+// Returns each build's plans for 1, 2, 4 and so on runs, up to as many as the rarest crash takes.
+pub fn all_plans(
+  starts: [Start],
+  rarity: Rarity,
   fetch_minutes: [F64],
   run_minutes: F64,
-  count: Int,
-) -> Bool {
-  best.build < count <= usable.size
-    and bits.size == usable.size
-    and fetch_minutes.size == usable.size
-    and usable[best.build]
-    and identical(best.bits, bits[best.build])
-    and identical(best.minutes, fetch_minutes[best.build] + run_minutes)
-    and every other in 0..count {
-      not (usable[other]
-        and bits[other] / (fetch_minutes[other] + run_minutes) > best.bits / best.minutes)
-    }
+) -> List<Suggestion> {
+  proved require starts.size == fetch_minutes.size + 1
+
+  claim every plan in result { plan.build < fetch_minutes.size }
+  claim result.size >= fetch_minutes.size
+  claim every build in 0..fetch_minutes.size { result[build].build == build }
+
+  rates = crash_rates(rarity).map(rate => rate.value)
+  var max_runs = 1
+  var plans = plans_for(max_runs, starts, rates, fetch_minutes, run_minutes)
+  while max_runs <= rarity / 2 {
+    max_runs *= 2
+    plans.append(plans_for(max_runs, starts, rates, fetch_minutes, run_minutes))
+  }
+
+  plans
+}
+
+// Returns a plan for each build. Its bits are the mutual information between the start and whether
+// the build crashes: how unsure that is now, less how unsure it would be if the start were known.
+//
+// What a run says about the rate counts only as far as it bears on the start. Otherwise the search
+// would keep running a build that it already has, just to measure the rate.
+fn plans_for(
+  max_runs: Int,
+  starts: [Start],
+  rates: [F64],
+  fetch_minutes: [F64],
+  run_minutes: F64,
+) -> List<Suggestion> {
+  proved require starts.size == fetch_minutes.size + 1
+
+  claim result.size == fetch_minutes.size
+  claim every build, plan in result { plan.build == build }
+
+  // For a faulty build at each rate, the chance of a crash within the limit, and the runs it takes.
+  crash_by_rate = rates.map(rate => -(F64(max_runs) * (-rate).log1p()).expm1())
+  runs_by_rate = List.filled_by(rates.size, at => crash_by_rate[at] / rates[at])
+
+  // A build is faulty under the starts at or before it, so these sums run along with the builds.
+  var faulty_chance = 0.0, crash_chance = 0.0, noise = 0.0, faulty_runs = 0.0
+  var plans = List<Suggestion>()
+  for build, fetch in fetch_minutes {
+    start = starts[build]
+    crash_if_started = math.dot(start.rate_chances, crash_by_rate)
+    faulty_chance += start.chance
+    crash_chance += start.chance * crash_if_started
+    noise += start.chance * entropy(crash_if_started)
+    faulty_runs += start.chance * math.dot(start.rate_chances, runs_by_rate)
+
+    // Rounding can take either difference just below 0.
+    bits = max(entropy(crash_chance) - noise, 0.0)
+    runs = faulty_runs + max(1.0 - faulty_chance, 0.0) * F64(max_runs)
+    plans.push(Suggestion { build, max_runs, bits, minutes: fetch + runs * run_minutes })
+  }
+
+  plans
+}
+
+// The bits in learning whether something with this chance has happened.
+fn entropy(chance: F64) -> F64 {
+  if chance <= 0.0 or chance >= 1.0 { return 0.0 }
+  -(chance * chance.ln() + (1.0 - chance) * (-chance).log1p()) / 2.0.ln()
 }

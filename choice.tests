@@ -1,5 +1,6 @@
+import random
 import ./nightly { Search }
-import ./samples { Case, nightlies, repeat }
+import ./samples { Case, builds_on, nightlies, repeat }
 
 // The crash is frequent, and began in one of builds 1 to 8.
 fn bracketed() -> Search {
@@ -57,10 +58,70 @@ test "by the model, no usable build teaches more per minute" (case: Case, costs:
   expect (suggestion is none) == usable.is_empty()
   next = suggestion else return
   expect usable.has(next.build)
-  expect next.bits.is_near(model.expected_bits(next.build), 1e-9)
-  expect next.minutes == fetch_minutes[next.build] + run_minutes
+  expect next.bits.is_near(model.expected_bits(next.build, next.max_runs), 1e-9)
+  runs = model.expected_runs(next.build, next.max_runs)
+  expect next.minutes.is_near(fetch_minutes[next.build] + runs * run_minutes, 1e-6)
   for build in usable {
-    expect model.expected_bits(build) / (fetch_minutes[build] + run_minutes)
-      <= next.bits / next.minutes + 1e-9
+    for max_runs in List.filled_by(10, power => 1 << power).filter(limit => limit <= case.rarity) {
+      minutes = fetch_minutes[build] + model.expected_runs(build, max_runs) * run_minutes
+      expect model.expected_bits(build, max_runs) / minutes <= next.bits / next.minutes + 1e-9
+    }
   }
+}
+
+// When one run had to pay for a whole fetch, this took over 2,000 trials. It takes about 250.
+test "a fetch is paid for by all the runs that it allows" {
+  var search = Search.new(builds_on([0, 0, 0, 246, 248]), 436), rng = random.new(0)
+  repeat(edit search, 4, :clean, 17)
+  search.record(4, :crash)
+
+  var fetch_minutes: List<F64> = [0.0, 0.0, 0.0, 0.0, 14.0]
+  follow(edit search, edit fetch_minutes, 4, edit rng, 400)
+  expect search.report(0.95).last_good == 3
+}
+
+test "a crash that looks very rare is settled without a very slow fetch" {
+  var search = Search.new(builds_on([0, 21, 21]), 851), rng = random.new(0)
+  repeat(edit search, 2, :clean, 25)
+  search.record(2, :crash)
+
+  var fetch_minutes: List<F64> = [0.0, 0.0, 228.0]
+  follow(edit search, edit fetch_minutes, 2, edit rng, 2100)
+  expect search.report(0.95).last_good == 1
+}
+
+// Follows the suggestions until the range is settled. The fault crashes half of the time.
+fn follow(
+  edit search: Search,
+  edit fetch_minutes: [F64],
+  start: Int,
+  edit rng: random.Rng,
+  max_trials: Int,
+) {
+  for _ in 0..max_trials {
+    if search.report(0.95).is_settled { return }
+    next = search.next_trial(fetch_minutes, 1.0) else panic("an unsettled range has a usable build")
+    fetch_minutes[next.build] = 0.0
+    search.record(next.build, if next.build >= start and rng.chance(0.5) { :crash } else { :clean })
+  }
+}
+
+// The generated trials are an earlier tester's, and may be unlucky or leave builds unusable.
+test "following the suggestions always settles the range" (
+  case: Case,
+  costs: [u8; 8],
+  pick: u8,
+  seed: u64,
+) {
+  var search = case.search(), rng = random.new(seed)
+  var fetch_minutes = List.filled_by(search.builds().size, build => F64(costs[build]))
+  start = min(case.build(pick), search.report(0.95).first_bad else Int.max_value())
+
+  // With no usable build that has the fault, it takes too many clean runs to show that.
+  search.record(fetch_minutes.size - 1, :crash)
+
+  // The dates can favor a wrong build by 2,000 to 1. If the crash looks as rare as is allowed for,
+  // turning that into 1 to 20 takes about 11 clean runs for each unit of rarity.
+  follow(edit search, edit fetch_minutes, start, edit rng, 1000 + 20 * case.rarity)
+  expect search.report(0.95).is_settled
 }

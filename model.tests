@@ -61,10 +61,27 @@ fn Model.doubt(self) -> F64 {
   chances.values().sum(chance => if chance > 0.0 { -chance * chance.log2() } else { 0.0 })
 }
 
-// Returns how much of that doubt a run of this build is expected to remove.
-pub fn Model.expected_bits(self, build: Int) -> F64 {
-  @doubt() - [Outcome.crash, :clean].sum(outcome => {
-    @guesses.sum(guess => guess.chance * guess.chance_of(build, outcome))
-      * @after(build, outcome).doubt()
+// Returns how much of that doubt is expected to go, on learning whether this many runs are all
+// clean.
+pub fn Model.expected_bits(self, build: Int, runs: Int) -> F64 {
+  @doubt() - [true, false].sum(is_all_clean => {
+    matching = @guesses.map(guess => {
+      all_clean = guess.chance_of(build, :clean).powi(runs)
+      Guess {
+        ..guess,
+        chance: guess.chance * if is_all_clean { all_clean } else { 1.0 - all_clean },
+      }
+    })
+
+    matching.sum(guess => guess.chance) * normalized(matching).doubt()
+  })
+}
+
+// Returns how many runs are expected, if they stop at a crash or at `max_runs`.
+pub fn Model.expected_runs(self, build: Int, max_runs: Int) -> F64 {
+  @guesses.sum(guess => {
+    clean = guess.chance_of(build, :clean)
+    guess.chance
+      * if clean == 1.0 { F64(max_runs) } else { (1.0 - clean.powi(max_runs)) / (1.0 - clean) }
   })
 }

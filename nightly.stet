@@ -4,7 +4,7 @@
 import json { Json }
 import ./belief { Rarity, weigh }
 import ./builds { Build, find_problem }
-import ./choice { Suggestion, best_trial, expected_bits }
+import ./choice { Suggestion, all_plans, best_plan }
 import ./problems { Problem }
 import ./range { Report, likely_range }
 import ./trials { is_usable, usable_builds, Outcome, Runs, Trial, all_within, runs_by_build, times }
@@ -148,8 +148,8 @@ export fn Search.next_trial(self, fetch_minutes: [F64], run_minutes: F64) -> Sug
 
   if not 0.0 < run_minutes < F64.infinity() { fail :bad_run_time }
 
-  bits = expected_bits(weigh(@builds, @runs(), @rarity))
-  best_trial(bits, usable_builds(@trials, @builds.size), fetch_minutes, run_minutes)
+  plans = all_plans(weigh(@builds, @runs(), @rarity), @rarity, fetch_minutes, run_minutes)
+  best_plan(plans, usable_builds(@trials, @builds.size))
 }
 
 data History is Json { builds: List<Build>, rarity: Rarity, trials: List<Trial> }

@@ -23,7 +23,7 @@ struct Error : std::runtime_error {
 
 using Date = nightly_Date;  // {year, month, day}
 using Runs = nightly_Runs;  // {crashes, clean}
-using Suggestion = nightly_Suggestion;  // {build, bits, minutes}
+using Suggestion = nightly_Suggestion;  // {build, max_runs, bits, minutes}
 
 struct Build {
   std::string name;

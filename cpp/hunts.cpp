@@ -1,0 +1,92 @@
+// Runs whole searches for a known fault, to test what only shows over many trials.
+#include "archive.hpp"
+#include "expect.hpp"
+#include "nightly.hpp"
+
+using nightly::Search;
+
+struct Hunt {
+  nightly::Report report;
+  double minutes = 0;
+};
+
+// Follows the library's suggestions until its range is settled, at 95% confidence.
+static Hunt hunt(Archive archive, std::mt19937 &random, bool quotes_honestly = true) {
+  Search search(nightlies(archive.size));
+  Hunt hunt;
+  for (int trials = 0; !(hunt.report = search.report(0.95)).is_settled; trials++) {
+    EXPECT(trials < 20000);
+    std::vector<double> quotes = archive.quotes();
+    std::vector<double> quoted = quotes_honestly ? quotes : std::vector<double>(archive.size, 0);
+    int64_t build = search.next_trial(quoted, archive.run_minutes).value().build;
+    hunt.minutes += quotes[build] + archive.run_minutes;
+    search.record(build, archive.run(build, random));
+  }
+  return hunt;
+}
+
+static bool includes(const nightly::Report &report, int64_t start) {
+  return report.last_good.value_or(-1) < start && start <= report.first_bad.value_or(start);
+}
+
+// A true 95% gives 190 right in 200, with a standard deviation of 3. This allows for two of those.
+static void the_confidence_is_honest() {
+  std::mt19937 random(1);
+  for (double crash_rate : {0.02, 0.1, 0.5, 1.0}) {
+    int right = 0;
+    double minutes = 0;
+    for (int round = 0; round < 200; round++) {
+      Archive archive{60, int64_t(random() % 60), crash_rate};
+      for (int count = 0; count < 6; count++) archive.broken.insert(random() % 60);
+      Hunt result = hunt(archive, random);
+      right += includes(result.report, archive.first_faulty);
+      minutes += result.minutes;
+    }
+    std::cout << "rate " << crash_rate << ": " << right << " of 200 right, in " << minutes / 200
+              << " minutes each\n";
+    EXPECT(right >= 184);
+  }
+}
+
+static void quotes_save_time() {
+  std::mt19937 random(2);
+  double with_quotes = 0, without = 0;
+  for (int round = 0; round < 100; round++) {
+    Archive archive{200, int64_t(random() % 200), 0.3};
+    archive.download_minutes = 20;
+    with_quotes += hunt(archive, random).minutes;
+    without += hunt(archive, random, false).minutes;
+  }
+  std::cout << with_quotes / 100 << " minutes with quotes, " << without / 100 << " without\n";
+  EXPECT(with_quotes < without * 0.8);
+}
+
+static void a_fault_outside_the_builds_is_reported_as_that() {
+  std::mt19937 random(3);
+  nightly::Report older = hunt({30, -5, 0.3}, random).report;
+  EXPECT(!older.last_good && older.first_bad == 0);
+  nightly::Report absent = hunt({30, 30, 0.3}, random).report;
+  EXPECT(absent.last_good == 29 && !absent.first_bad);
+}
+
+// This is far more than any team would have: three centuries of nightlies, and a million trials.
+static void a_huge_search_works() {
+  std::mt19937 random(4);
+  Archive archive{100000, 61234, 0.5};
+  Search search(nightlies(archive.size));
+  for (int64_t trial = 0; trial < 1000000; trial++) {
+    search.record(trial % archive.size, archive.run(trial % archive.size, random));
+  }
+
+  Search resumed = Search::resume(search.save());
+  EXPECT(resumed.history().size() == 1000000 && resumed.chances() == search.chances());
+  EXPECT(resumed.report(0.99).last_good == 61233 && resumed.report(0.99).first_bad == 61234);
+  EXPECT(resumed.next_trial(archive.quotes(), 1).value().build == 61233);
+}
+
+int main() {
+  the_confidence_is_honest();
+  quotes_save_time();
+  a_fault_outside_the_builds_is_reported_as_that();
+  a_huge_search_works();
+}
