@@ -1,0 +1,101 @@
+// A small launcher, which hunts a crash in a made-up archive. It saves after every trial, so it can
+// be stopped at any time and run again to carry on.
+#include <charconv>
+#include <cmath>
+#include <cstdio>
+#include <cstring>
+#include <filesystem>
+#include <fstream>
+#include <iterator>
+
+#include "archive.hpp"
+#include "nightly.hpp"
+
+constexpr double wanted_confidence = 0.95;
+
+static nightly::Search open_search(const std::string &path, const Archive &archive) {
+  if (!std::filesystem::exists(path)) return nightly::Search(nightlies(archive.size));
+
+  std::ifstream file(path, std::ios::binary);
+  if (!file) throw std::runtime_error("can't read " + path);
+  return nightly::Search::resume({std::istreambuf_iterator<char>(file), {}});
+}
+
+// The rename means that a launcher that's killed here leaves the last history whole.
+static void save_search(const std::string &path, const nightly::Search &search) {
+  std::string draft = path + ".new";
+  std::ofstream file(draft, std::ios::binary);
+  file << search.save();
+  file.close();
+  if (!file) throw std::runtime_error("can't write " + draft);
+  std::filesystem::rename(draft, path);
+}
+
+static void print_build(const char *label, const nightly::Build &build) {
+  std::printf("%s: %s (%04d-%02d-%02d)\n", label, build.name.c_str(), int(build.date.year),
+              int(build.date.month), int(build.date.day));
+}
+
+static void print_report(const nightly::Search &search) {
+  nightly::Report report = search.report(wanted_confidence);
+  std::vector<nightly::Build> builds = search.builds();
+
+  // The confidence is rounded down, so that 99.6% doesn't read as certain.
+  std::printf("%s after %zu trials, with %.0f%% confidence.\n",
+              report.is_settled ? "Settled" : "Paused", search.history().size(),
+              std::floor(report.confidence * 100));
+  if (report.last_good) print_build("Last good", builds[*report.last_good]);
+  else std::puts("The fault may be older than every build.");
+  if (report.first_bad) print_build("First bad", builds[*report.first_bad]);
+  else std::puts("Nothing has crashed, so it may be that no build has the fault.");
+  if (report.crash_rate) std::printf("About %.0f%% of runs crash.\n", *report.crash_rate * 100);
+}
+
+static void hunt(const std::string &path, size_t max_trials) {
+  // The fault came in with build 58, which won't start, and crashes one run in four.
+  Archive archive{90, 58, 0.25, {20, 44, 58}};
+  nightly::Search search = open_search(path, archive);
+  std::vector<nightly::Build> builds = search.builds();
+  if (int64_t(builds.size()) != archive.size) {
+    throw std::runtime_error("that's another archive's history");
+  }
+  for (nightly::Trial trial : search.history()) archive.downloaded.insert(trial.build);
+
+  for (size_t done = 0; done < max_trials && !search.report(wanted_confidence).is_settled; done++) {
+    // A range that isn't settled has a usable build in it, so there's always a suggestion.
+    int64_t build = search.next_trial(archive.quotes(), archive.run_minutes).value().build;
+    size_t number = search.history().size() + 1;
+    std::mt19937 random(number);
+    nightly::Outcome outcome = archive.run(build, random);
+    search.record(build, outcome);
+    save_search(path, search);
+
+    const char *word = outcome == nightly::Outcome::crash   ? "crash"
+                       : outcome == nightly::Outcome::clean ? "clean"
+                                                            : "unusable";
+    std::printf("%3zu. %s: %s\n", number, builds[build].name.c_str(), word);
+  }
+
+  print_report(search);
+}
+
+static bool parse_count(const char *text, size_t &count) {
+  const char *end = text + std::strlen(text);
+  std::from_chars_result parsed = std::from_chars(text, end, count);
+  return parsed.ec == std::errc() && parsed.ptr == end;
+}
+
+int main(int count, char **arguments) {
+  size_t max_trials = SIZE_MAX;
+  if (count != 2 && !(count == 3 && parse_count(arguments[2], max_trials))) {
+    std::fputs("usage: launcher HISTORY_FILE [MAX_TRIALS]\n", stderr);
+    return 2;
+  }
+
+  try {
+    hunt(arguments[1], max_trials);
+  } catch (const std::exception &error) {
+    std::fprintf(stderr, "launcher: %s\n", error.what());
+    return 1;
+  }
+}
