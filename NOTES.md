@@ -17,3 +17,20 @@
 6. The confidence is honest: the range is right about as often as it says.
 7. The next trial is the one that's expected to teach the most per minute, and is never on a build
    that's unusable.
+
+## Other rules that a user would notice
+- Builds may share a date, and then keep the order given. They can't share a name.
+- Before any trial, a build is as suspect as the days since the one before it, counted as at least
+  1. "In or before the oldest build" and "in no build" each count as a twentieth of all the days, or 1.
+- The crash rates that are weighed go from 95% down to one in `rarity`, each 0.8 of the last, and all
+  begin equally likely. So the reported rate is rough, and never above 95%.
+- A build's latest trial decides whether it's usable. Its earlier runs still count as evidence.
+- If every build is unusable, the range is settled and covers everything.
+- Information is about where the fault began. A fetch is spread over a plan to run that build until
+  it crashes, at most 1, 2, 4 or more times, up to `rarity`. Ties go to the shorter plan, and then to
+  the older build.
+- There's still a suggestion once the range is settled, for a caller who wants more confidence.
+- A search's builds are fixed, also when it's resumed. To add some, begin a new search and record the
+  old one's history in it.
+- A history with a field that this version doesn't know is refused, since saving it again would lose
+  that field.

@@ -7,7 +7,7 @@ import ./builds { Build, find_problem }
 import ./choice { Suggestion, all_plans, best_plan }
 import ./problems { Problem }
 import ./range { Report, likely_range }
-import ./trials { is_usable, usable_builds, Outcome, Runs, Trial, all_within, runs_by_build, times }
+import ./trials { Outcome, Runs, Trial, all_within, is_usable, runs_by_build, times, usable_builds }
 
 // A search holds only what it was told. Every answer is worked out from that, so none can be stale.
 pub type Search { builds: List<Build>, rarity: Rarity, trials: List<Trial> }
