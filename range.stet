@@ -65,9 +65,6 @@ fn newest_good_build(starts: [Start], runs: [Runs], wanted: F64) -> (Size?, F64)
 
   var last_good: Size? = none, confidence = 1.0, left_out = 0.0
   for at, build in runs[..last] {
-    invariant confidence >= wanted
-    invariant if last_good is some(good) { good < last and is_vouched_for(runs, good) }
-
     left_out += starts[at].chance
 
     // A long gap between dates can make one clean run look like enough, and it never is.

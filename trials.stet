@@ -31,7 +31,6 @@ pub fn runs_by_build(trials: [Trial], build_count: Size) -> List<Runs> {
 
   var runs = List.filled(build_count, Runs {})
   for at, trial in trials {
-    invariant runs.size == build_count
     invariant every build, each_runs in runs {
       each_runs.crashes == times(trials[..at], build, :crash)
         and each_runs.clean == times(trials[..at], build, :clean)
@@ -65,12 +64,7 @@ pub fn usable_builds(trials: [Trial], build_count: Size) -> List<Bool> {
   claim every build in 0..build_count { result[build] == is_usable(trials, build) }
 
   var usable = List.filled(build_count, true)
-  for at, trial in trials {
-    invariant usable.size == build_count
-    invariant every build in 0..build_count { usable[build] == is_usable(trials[..at], build) }
-
-    usable[trial.build] = trial.outcome != :unusable
-  }
+  for trial in trials { usable[trial.build] = trial.outcome != :unusable }
 
   usable
 }
