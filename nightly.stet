@@ -3,7 +3,7 @@
 
 import json { Json }
 import ./belief { Rarity, weigh }
-import ./builds { Build, find_problem }
+import ./builds { Build, can_be_searched, find_problem }
 import ./choice { Suggestion, all_plans, best_plan }
 import ./problems { Problem }
 import ./range { Report, likely_range }
@@ -11,7 +11,7 @@ import ./trials { Outcome, Runs, Trial, all_within, is_usable, runs_by_build, ti
 
 // A search holds only what it was told. Every answer is worked out from that, so none can be stale.
 pub type Search { builds: List<Build>, rarity: Rarity, trials: List<Trial> }
-  claim find_problem(@builds) is none
+  claim can_be_searched(@builds)
   claim all_within(@trials, @builds.size)
 
 export const default_rarity = 200
@@ -22,7 +22,7 @@ export const default_rarity = 200
 // The search allows for a crash as rare as one in `rarity` runs. A larger number makes it slower to
 // decide that no build has the fault, and one that's too small makes it overconfident.
 export fn Search.new(builds: [Build], rarity: Int = default_rarity) -> Search fails Problem {
-  claim fails == (find_problem(builds) is not none or rarity < 2)
+  claim fails == (not can_be_searched(builds) or rarity < 2)
   claim if succeeds {
     result.builds == builds and result.rarity == rarity and result.trials.is_empty()
   }

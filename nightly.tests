@@ -7,6 +7,16 @@ test "a search needs builds, from oldest to newest, each with its own name" {
   expect Search.new(builds_on([0, 0, 9])).builds() == builds_on([0, 0, 9])
 }
 
+test "a name or a date is checked against the right builds, wherever they are" {
+  later = each(1..5)
+  var renamed = nightlies(5), backdated = builds_on([1, 3, 5, 7, 9])
+  renamed[later].name = "build {each(0..later)}"
+  expect Search.new(renamed) fails :repeated_name(later)
+
+  backdated[later].date = backdated[later - 1].date.plus_days(-1) else panic("it's on the calendar")
+  expect Search.new(backdated) fails :out_of_order(later)
+}
+
 test "the rarest crash has to be intermittent" {
   expect Search.new(nightlies(2), each(1, 0, Int.min_value())) fails :bad_rarity
 }
