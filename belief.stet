@@ -83,6 +83,12 @@ pub data Rate { value: F64, log_of_crash: F64, log_of_clean: F64 }
 // the last. Evenly spaced ones would favor frequent crashes, and a search for a rare one would then
 // trust its clean runs too soon.
 pub fn crash_rates(rarity: Rarity) -> List<Rate> {
+  claim result.size >= 1 and result[0].value == 0.95
+  claim every at in 1..result.size { result[at].value == result[at - 1].value * 0.8 }
+
+  // They stop at the first that's as rare as the caller allowed for.
+  claim every at, rate in result { (rate.value <= 1.0 / F64(rarity)) == (at == result.size - 1) }
+
   var rates = List<Rate>(), value = highest_rate
   loop {
     rates.push(Rate { value, log_of_crash: value.ln(), log_of_clean: (-value).log1p() })

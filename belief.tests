@@ -33,6 +33,14 @@ test "a clean run counts for more when the crash is known to be frequent" {
   expect rare.chances()[0].is_near(0.98 / 1.98, 0.001)
 }
 
+test "clean runs clear a build only as far as the rarest crash allows" {
+  // A crash that's one in 1,000 would almost surely have shown by now, and a rarer one might not.
+  (rarity, low, high) = each((1000, 0.0, 1e-6), (10_000, 0.005, 0.02), (1_000_000, 0.2, 0.3))
+  var search = Search.new(nightlies(1), rarity)
+  repeat(edit search, 0, :clean, 20_000)
+  expect low < search.chances()[0] < high
+}
+
 test "an unusable build changes no chance" (case: Case, pick: u8) {
   var search = case.search()
   search.record(case.build(pick), :unusable)

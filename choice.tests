@@ -1,6 +1,6 @@
 import random
 import ./nightly { Search }
-import ./samples { Case, builds_on, nightlies, repeat }
+import ./samples { Case, Trials, builds_on, nightlies, repeat }
 
 // The crash is frequent, and began in one of builds 1 to 8.
 fn bracketed() -> Search {
@@ -62,11 +62,20 @@ test "by the model, no usable build teaches more per minute" (case: Case, costs:
   runs = model.expected_runs(next.build, next.max_runs)
   expect next.minutes.is_near(fetch_minutes[next.build] + runs * run_minutes, 1e-6)
   for build in usable {
-    for max_runs in List.filled_by(10, power => 1 << power).filter(limit => limit <= case.rarity) {
+    for max_runs in List.filled_by(63, power => 1 << power).filter(limit => limit <= case.rarity) {
       minutes = fetch_minutes[build] + model.expected_runs(build, max_runs) * run_minutes
       expect model.expected_bits(build, max_runs) / minutes <= next.bits / next.minutes + 1e-9
     }
   }
+}
+
+test "a plan can be as long as a very rare crash takes" {
+  var search = Search.new(nightlies(2), 1_000_000)
+  repeat(edit search, 1, :clean, 50_000)
+  search.record(1, :crash)
+
+  next = search.next_trial([1e6, 1e6], 1.0) else panic("both builds are usable")
+  expect next.build == 0 and next.max_runs > 50_000
 }
 
 // When one run had to pay for a whole fetch, this took over 2,000 trials. It takes about 250.
@@ -106,13 +115,20 @@ fn follow(
   }
 }
 
+// These keep a whole search short enough for a test.
+type ShortGaps = List<u8> where it.size <= 7
+type SmallRarity = Int where 2 <= it <= 1000
+
 // The generated trials are an earlier tester's, and may be unlucky or leave builds unusable.
 test "following the suggestions always settles the range" (
-  case: Case,
+  gaps: ShortGaps,
+  rarity: SmallRarity,
+  trials: Trials,
   costs: [u8; 8],
   pick: u8,
   seed: u64,
 ) {
+  case = Case { gaps: gaps.map(gap => Int(gap)), rarity, trials }
   var search = case.search(), rng = random.new(seed)
   var fetch_minutes = List.filled_by(search.builds().size, build => F64(costs[build]))
   start = min(case.build(pick), search.report(0.95).first_bad else Int.max_value())

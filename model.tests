@@ -42,6 +42,11 @@ fn Guess.chance_of(self, build: Int, outcome: Outcome) -> F64 {
   }
 }
 
+// This goes by logarithms, since 1 less a very rare rate rounds to 1.
+fn Guess.chance_of_a_crash_in(self, build: Int, runs: Int) -> F64 {
+  -((-@chance_of(build, :crash)).log1p() * F64(runs)).expm1()
+}
+
 pub fn Model.after(self, build: Int, outcome: Outcome) -> Model {
   normalized(@guesses.map(guess => Guess {
     ..guess,
@@ -66,11 +71,8 @@ fn Model.doubt(self) -> F64 {
 pub fn Model.expected_bits(self, build: Int, runs: Int) -> F64 {
   @doubt() - [true, false].sum(is_all_clean => {
     matching = @guesses.map(guess => {
-      all_clean = guess.chance_of(build, :clean).powi(runs)
-      Guess {
-        ..guess,
-        chance: guess.chance * if is_all_clean { all_clean } else { 1.0 - all_clean },
-      }
+      crash = guess.chance_of_a_crash_in(build, runs)
+      Guess { ..guess, chance: guess.chance * if is_all_clean { 1.0 - crash } else { crash } }
     })
 
     matching.sum(guess => guess.chance) * normalized(matching).doubt()
@@ -80,8 +82,8 @@ pub fn Model.expected_bits(self, build: Int, runs: Int) -> F64 {
 // Returns how many runs are expected, if they stop at a crash or at `max_runs`.
 pub fn Model.expected_runs(self, build: Int, max_runs: Int) -> F64 {
   @guesses.sum(guess => {
-    clean = guess.chance_of(build, :clean)
+    rate = guess.chance_of(build, :crash)
     guess.chance
-      * if clean == 1.0 { F64(max_runs) } else { (1.0 - clean.powi(max_runs)) / (1.0 - clean) }
+      * if rate == 0.0 { F64(max_runs) } else { guess.chance_of_a_crash_in(build, max_runs) / rate }
   })
 }

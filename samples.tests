@@ -1,6 +1,7 @@
 // Builds and searches for the tests to start from.
 
 import time { Date }
+import ./belief { Rarity }
 import ./builds { Build }
 import ./model { Model }
 import ./nightly { Search }
@@ -22,11 +23,12 @@ pub fn repeat(edit search: Search, build: Int, outcome: Outcome, count: Int) {
 }
 
 // A generated search. It has few builds, so that its trials often name the same one.
-pub data Case { gaps: Gaps, rarity: SmallRarity, trials: Trials }
+pub data Case { gaps: Gaps, rarity: Rarity, trials: Trials }
 pub data AnyTrial { pick: u8, outcome: Outcome }
 
-pub type Gaps = List<u8> where it.size <= 7
-pub type SmallRarity = Int where 2 <= it <= 1000
+// Seven of the longest gaps reach almost to the end of the calendar.
+pub type Gap = Int where 0 <= it <= 400_000
+pub type Gaps = List<Gap> where it.size <= 7
 pub type Trials = List<AnyTrial> where it.size <= 40
 
 pub fn Case.days(self) -> List<Int> {
