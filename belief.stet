@@ -74,7 +74,7 @@ fn days_between(older: Build, newer: Build) -> F64 {
 }
 
 // This is below 1 so that even a build with the fault can always run clean.
-const highest_rate = 0.95
+pub const highest_rate = 0.95
 const rate_step = 0.8
 
 pub data Rate { value: F64, log_of_crash: F64, log_of_clean: F64 }

@@ -59,6 +59,8 @@ pub fn Model.chance_within(self, first: Int, last: Int) -> F64 {
   @guesses.sum(guess => if first <= guess.start <= last { guess.chance } else { 0.0 })
 }
 
+pub fn Model.mean_rate(self) -> F64 { @guesses.sum(guess => guess.chance * guess.rate) }
+
 // Returns how many bits of doubt there are about the start.
 fn Model.doubt(self) -> F64 {
   var chances = Map<Int, F64>()

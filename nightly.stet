@@ -87,6 +87,10 @@ export fn Search.report(self, confidence: F64) -> Report fails Problem {
     every build in 0..(result.first_bad else @builds.size) { times(@trials, build, :crash) == 0 }
   }
 
+  // There's a crash rate as soon as there has been a crash.
+  claim if succeeds { (result.crash_rate is none) == (result.first_bad is none) }
+  claim if succeeds and result.crash_rate is some(rate) { not rate > 0.95 }
+
   // It's settled when there's nothing left to try between those two.
   claim if succeeds {
     result.is_settled

@@ -1,6 +1,6 @@
 // Turns the chances into the range of builds that's reported.
 
-import ./belief { Start, last_start }
+import ./belief { Start, highest_rate, last_start }
 import ./trials { Runs }
 
 // The fault began after `last_good`, and no later than `first_bad`.
@@ -32,6 +32,8 @@ pub fn likely_range(starts: [Start], runs: [Runs], usable: [Bool], wanted: F64) 
   claim (result.first_bad else runs.size) == last_start(runs)
   claim (result.first_bad is none) == (last_start(runs) == runs.size)
   claim if result.last_good is some(good) { good < last_start(runs) and is_vouched_for(runs, good) }
+  claim (result.crash_rate is none) == (result.first_bad is none)
+  claim if result.crash_rate is some(rate) { not rate > 0.95 }
   claim result.confidence >= wanted
   claim result.is_settled
     == every build in (result.last_good else -1) + 1..last_start(runs) { not usable[build] }
@@ -44,13 +46,14 @@ pub fn likely_range(starts: [Start], runs: [Runs], usable: [Bool], wanted: F64) 
     last_good,
     first_bad: if has_crashed { last } else { none },
     confidence,
-    crash_rate: if has_crashed {
-      starts.sum(start => start.chance * start.crash_rate)
-    } else {
-      none
-    },
+    crash_rate: if has_crashed { mean_crash_rate(starts) } else { none },
     is_settled: not usable[first_suspect..last].has(true),
   }
+}
+
+// Rounding can take the sum just above every rate that's in it.
+fn mean_crash_rate(starts: [Start]) -> F64 {
+  min(starts.sum(start => start.chance * start.crash_rate), highest_rate)
 }
 
 // Returns the newest build that the range can begin after, and the chance that the fault does.

@@ -40,6 +40,36 @@ test "the crash rate is estimated from the builds that have the fault" {
   expect rate.is_near(0.5, 0.02)
 }
 
+test "the crash rate allows for clean builds that may have the fault too" {
+  // The rates are 0.95, 0.76, 0.608 and 0.4864. A crash weighs each by itself, and the clean run
+  // then weighs it by 2 less itself, which is the two starts' chances of that added up.
+  var search = Search.new(builds_on([0, 0]), 2)
+  search.record(1, :crash)
+  alone = search.report(0.95).crash_rate else panic("there was a crash")
+
+  search.record(0, :clean)
+  rate = search.report(0.95).crash_rate else panic("there was a crash")
+  expect alone.is_near(0.7440, 0.0001) and rate.is_near(0.7201, 0.0001)
+}
+
+test "the crash rate is the model's mean over every start" (case: Case) {
+  search = case.search()
+  if search.report(0.95).crash_rate is some(rate) {
+    expected = case.model().mean_rate()
+    expect (rate - expected).abs() <= expected * 1e-9
+  } else {
+    expect search.history().all(trial => trial.outcome != :crash)
+  }
+}
+
+test "a crash on every run is reported as no more than 95%" {
+  count = each(1..40)
+  var search = Search.new(nightlies(count))
+  repeat(edit search, count - 1, :crash, 200)
+  rate = search.report(0.95).crash_rate else panic("there was a crash")
+  expect 0.9499 < rate <= 0.95
+}
+
 test "unusable builds stay in the range together, until one of them runs" {
   var search = bracketed()
   for build in 2..=4 { search.record(build, :unusable) }
