@@ -50,6 +50,8 @@ pub fn weigh(builds: [Build], runs: [Runs], rarity: Rarity) -> List<Start> {
   })
 }
 
+pub fn chances_of(starts: [Start]) -> List<F64> { starts.map(start => start.chance) }
+
 // Only a crash rules a start out, so a chance that's too small for a float is rounded up.
 fn above_zero(chance: F64) -> F64 {
   if chance > F64.smallest_normal() { chance } else { F64.smallest_normal() }

@@ -2,7 +2,7 @@
 // the library weighs the results.
 
 import json { Json }
-import ./belief { Rarity, weigh }
+import ./belief { Rarity, chances_of, weigh }
 import ./builds { Build, can_be_searched, find_problem }
 import ./choice { Suggestion, all_plans, best_plan }
 import ./problems { Problem }
@@ -71,7 +71,7 @@ export fn Search.chances(self) -> List<F64> {
     }
   }
 
-  weigh(@builds, @runs(), @rarity).map(start => start.chance)
+  chances_of(weigh(@builds, @runs(), @rarity))
 }
 
 // Returns the narrowest range of builds in which the fault began, with at least this confidence,
@@ -79,6 +79,7 @@ export fn Search.chances(self) -> List<F64> {
 export fn Search.report(self, confidence: F64) -> Report fails Problem {
   claim succeeds == (0.0 < confidence < 1.0)
   claim if succeeds { result.confidence >= confidence }
+  claim if succeeds { result.is_narrowest(@chances(), @runs(), confidence) }
 
   // The range ends at the oldest build that has crashed, and begins after one that ran clean.
   claim if succeeds and result.first_bad is some(bad) { times(@trials, bad, :crash) >= 1 }

@@ -1,6 +1,6 @@
 // Turns the chances into the range of builds that's reported.
 
-import ./belief { Start, highest_rate, last_start }
+import ./belief { Start, chances_of, highest_rate, last_start }
 import ./trials { Runs }
 
 // The fault began after `last_good`, and no later than `first_bad`.
@@ -35,11 +35,12 @@ pub fn likely_range(starts: [Start], runs: [Runs], usable: [Bool], wanted: F64) 
   claim (result.crash_rate is none) == (result.first_bad is none)
   claim if result.crash_rate is some(rate) { not rate > 0.95 }
   claim result.confidence >= wanted
+  claim result.is_narrowest(chances_of(starts), runs, wanted)
   claim result.is_settled
     == every build in (result.last_good else -1) + 1..last_start(runs) { not usable[build] }
 
   last = last_start(runs)
-  (last_good, confidence) = newest_good_build(starts, runs, wanted)
+  (last_good, confidence) = newest_good_build(chances_of(starts), runs, wanted)
   has_crashed = last < runs.size
   first_suspect = if last_good is some(good) { good + 1 } else { 0 }
   Report {
@@ -57,18 +58,27 @@ fn mean_crash_rate(starts: [Start]) -> F64 {
 }
 
 // Returns the newest build that the range can begin after, and the chance that the fault does.
-fn newest_good_build(starts: [Start], runs: [Runs], wanted: F64) -> (Size?, F64) {
-  proved require starts.size == runs.size + 1, wanted <= 1.0
+fn newest_good_build(chances: [F64], runs: [Runs], wanted: F64) -> (Size?, F64) {
+  proved require chances.size == runs.size + 1, wanted <= 1.0
 
   claim if result.0 is some(good) { good < last_start(runs) and is_vouched_for(runs, good) }
   claim result.1 >= wanted
+  claim result.1 == 1.0 - chance_before(chances, (result.0 else -1) + 1)
+  claim every newer in (result.0 else -1) + 1..last_start(runs) {
+    not is_good(chances, runs, wanted, newer)
+  }
 
   last = last_start(runs)
   newest_clean = runs[..last].find_last_where(each_runs => each_runs.clean > 0)
 
   var last_good: Size? = none, confidence = 1.0, left_out = 0.0
   for at, build in runs[..last] {
-    left_out += starts[at].chance
+    invariant identical(left_out, chance_before(chances, at))
+    invariant every newer in (last_good else -1) + 1..at {
+      not is_good(chances, runs, wanted, newer)
+    }
+
+    left_out += chances[at]
 
     // A long gap between dates can make one clean run look like enough, and it never is.
     can_end_here = build.clean >= 2 or (build.clean == 1 and newest_clean != at)
@@ -76,6 +86,22 @@ fn newest_good_build(starts: [Start], runs: [Runs], wanted: F64) -> (Size?, F64)
   }
 
   (last_good, confidence)
+}
+
+// The confidence is what the range doesn't leave out, and a narrower range wouldn't have enough.
+pub spec fn Report.is_narrowest(self, chances: [F64], runs: [Runs], wanted: F64) -> Bool {
+  first_suspect = (@last_good else -1) + 1
+  @confidence == 1.0 - chance_before(chances, first_suspect)
+    and every newer in first_suspect..last_start(runs) { not is_good(chances, runs, wanted, newer) }
+}
+
+spec fn is_good(chances: [F64], runs: [Runs], wanted: F64, build: Int) -> Bool {
+  is_vouched_for(runs, build) and 1.0 - chance_before(chances, build + 1) >= wanted
+}
+
+spec fn chance_before(chances: [F64], start: Int) -> F64 {
+  if not 1 <= start <= chances.size { return 0.0 }
+  chance_before(chances, start - 1) + chances[start - 1]
 }
 
 // The build ran clean, and has a second clean run to back that up, either its own or that of a
