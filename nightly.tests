@@ -69,9 +69,18 @@ test "a history that no search could have saved is refused" {
     (`"rarity":50`, `"rarity":1`),
     (`"trials"`, `"tries"`),
     (`"rarity"`, `"from_a_newer_version":1,"rarity"`),
+    (`"name":"b"`, `"name":"b","from_a_newer_version":1`),
+    (`"outcome":"clean"`, `"outcome":"clean","from_a_newer_version":1`),
+    (`"rarity":50,`, ""),
+    (`,"outcome":"clean"`, ""),
+    (`"build":1`, `"build":0.5`),
+    (`"trials"`, `"trials":[],"trials"`),
+    (`"unusable"}]}`, `"unusable"}]}{}`),
   )
   expect Search.resume(saved_history.replace(part, damaged)) fails :unreadable_history(_)
 
+  expect Search.resume(saved_history.cut_text(`,"trials"`).0 + "}") fails :unreadable_history(_)
+  expect Search.resume(`{"builds":[],"rarity":50,"trials":[]}`) fails :no_builds
   expect Search.resume(saved_history.replace(`"build":1`, `"build":2`)) fails :no_such_build(2)
   expect Search.resume(saved_history.replace("03-04", "02-04")) fails :out_of_order(1)
   expect Search.resume(saved_history.replace(`"b"`, `"a"`)) fails :repeated_name(1)

@@ -12,6 +12,7 @@ pub fn resumes_exactly(search: Search) -> Bool {
 
 // Reporting a build as unusable moves no chance, and neither end of the range, nor its confidence.
 pub fn unusable_is_no_evidence(search: Search, build: Int, confidence: F64) -> ProofOnly<Bool> {
+  claim succeeds == (0 <= build < search.builds().size and 0.0 < confidence < 1.0)
   claim if succeeds { result }
 
   var later = copy search
@@ -28,6 +29,7 @@ pub fn unusable_is_no_evidence(search: Search, build: Int, confidence: F64) -> P
 
 // Every start that was possible before a clean run is still possible after it.
 pub fn clean_run_rules_nothing_out(search: Search, build: Int) -> ProofOnly<Bool> {
+  claim succeeds == (0 <= build < search.builds().size)
   claim if succeeds { result }
 
   var later = copy search
