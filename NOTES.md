@@ -29,6 +29,8 @@
 - Information is about where the fault began. A fetch is spread over a plan to run that build until
   it crashes, at most 1, 2, 4 or more times, up to `rarity`. Ties go to the shorter plan, and then to
   the older build.
+- Costs may be of any finite size, and only their ratios matter. A plan's `minutes` stop at the
+  largest double.
 - There's still a suggestion once the range is settled, for a caller who wants more confidence.
 - A search's builds are fixed, also when it's resumed. To add some, begin a new search and record the
   old one's history in it.

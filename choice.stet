@@ -15,36 +15,38 @@ pub data Suggestion {
   max_runs: Int,
   // What learning whether it crashes is expected to reveal. One bit would halve the suspects.
   bits: F64,
-  // How long the fetch and the runs are expected to take.
+  // How long the fetch and the runs are expected to take, or the largest float if it's longer.
   minutes: F64,
 }
 
-fn Suggestion.bits_per_minute(self) -> F64 { @bits / @minutes }
+// `merit` is the square root of the bits per minute, which fits in a float whatever the costs are.
+pub data Plan { suggestion: Suggestion, merit: F64 }
 
 // Returns the best plan for a usable build, or the first if several tie.
-pub fn best_plan(plans: [Suggestion], usable: [Bool]) -> Suggestion? {
-  proved require every plan in plans { plan.build < usable.size }
+pub fn best_plan(plans: [Plan], usable: [Bool]) -> Plan? {
+  proved require every plan in plans { plan.suggestion.build < usable.size }
 
-  claim (result is none) == every plan in plans { not usable[plan.build] }
+  claim (result is none) == every plan in plans { not usable[plan.suggestion.build] }
   claim if result is some(best) { is_best(best, plans, usable) }
 
-  var best: Suggestion? = none
+  var best: Plan? = none
   for at, plan in plans {
-    invariant (best is none) == every earlier in plans[..at] { not usable[earlier.build] }
+    invariant (best is none)
+      == every earlier in plans[..at] { not usable[earlier.suggestion.build] }
     invariant if best is some(leader) { is_best(leader, plans[..at], usable) }
 
-    if not usable[plan.build] { continue }
-    if best is not some(leader) or plan.bits_per_minute() > leader.bits_per_minute() { best = plan }
+    if not usable[plan.suggestion.build] { continue }
+    if best is not some(leader) or plan.merit > leader.merit { best = plan }
   }
 
   best
 }
 
-spec fn is_best(best: Suggestion, plans: [Suggestion], usable: [Bool]) -> Bool {
-  usable.get(best.build) == true
+spec fn is_best(best: Plan, plans: [Plan], usable: [Bool]) -> Bool {
+  usable.get(best.suggestion.build) == true
     and (any plan in plans { identical(plan, best) })
     and every plan in plans {
-      not (usable.get(plan.build) == true and plan.bits / plan.minutes > best.bits / best.minutes)
+      not (usable.get(plan.suggestion.build) == true and plan.merit > best.merit)
     }
 }
 
@@ -54,12 +56,12 @@ pub fn all_plans(
   rarity: Rarity,
   fetch_minutes: [F64],
   run_minutes: F64,
-) -> List<Suggestion> {
+) -> List<Plan> {
   proved require starts.size == fetch_minutes.size + 1
 
-  claim every plan in result { plan.build < fetch_minutes.size }
+  claim every plan in result { plan.suggestion.build < fetch_minutes.size }
   claim result.size >= fetch_minutes.size
-  claim every build in 0..fetch_minutes.size { result[build].build == build }
+  claim every build in 0..fetch_minutes.size { result[build].suggestion.build == build }
 
   rates = crash_rates(rarity).map(rate => rate.value)
   var max_runs = 1
@@ -83,11 +85,11 @@ fn plans_for(
   rates: [F64],
   fetch_minutes: [F64],
   run_minutes: F64,
-) -> List<Suggestion> {
+) -> List<Plan> {
   proved require starts.size == fetch_minutes.size + 1
 
   claim result.size == fetch_minutes.size
-  claim every build, plan in result { plan.build == build }
+  claim every build, plan in result { plan.suggestion.build == build }
 
   // For a faulty build at each rate, the chance of a crash within the limit, and the runs it takes.
   crash_by_rate = rates.map(rate => -(F64(max_runs) * (-rate).log1p()).expm1())
@@ -95,7 +97,7 @@ fn plans_for(
 
   // A build is faulty under the starts at or before it, so these sums run along with the builds.
   var faulty_chance = 0.0, crash_chance = 0.0, noise = 0.0, faulty_runs = 0.0
-  var plans = List<Suggestion>()
+  var plans = List<Plan>()
   for build, fetch in fetch_minutes {
     start = starts[build]
     crash_if_started = math.dot(start.rate_chances, crash_by_rate)
@@ -107,10 +109,20 @@ fn plans_for(
     // Rounding can take either difference just below 0.
     bits = max(entropy(crash_chance) - noise, 0.0)
     runs = faulty_runs + max(1.0 - faulty_chance, 0.0) * F64(max_runs)
-    plans.push(Suggestion { build, max_runs, bits, minutes: fetch + runs * run_minutes })
+    minutes = min(fetch + runs * run_minutes, F64.max_value())
+    plans.push(Plan {
+      suggestion: Suggestion { build, max_runs, bits, minutes },
+      merit: root_of_bits_per_minute(bits, fetch, runs, run_minutes),
+    })
   }
 
   plans
+}
+
+// Time is counted in units of the larger cost, so that the sum can't overflow or lose its digits.
+fn root_of_bits_per_minute(bits: F64, fetch_minutes: F64, runs: F64, run_minutes: F64) -> F64 {
+  unit = max(fetch_minutes, run_minutes)
+  (bits / (fetch_minutes / unit + runs * (run_minutes / unit))).sqrt() / unit.sqrt()
 }
 
 // The bits in learning whether something with this chance has happened.

@@ -45,6 +45,64 @@ test "costs that make no sense are refused" {
   expect search.next_trial(quotes([], 1.0), 0.0) fails :bad_run_time
 }
 
+test "the unit of time doesn't change the suggestion" {
+  unit = each(5e-324, 1e-310, 1e-100, 1e100, 1e308, F64.max_value())
+  fetch = each(0.0, 1.0)
+  search = Search.new(nightlies(4))
+  usual = search.next_trial([fetch; 4], 1.0) else panic("every build is usable")
+  next = search.next_trial([fetch * unit; 4], unit) else panic("every build is usable")
+
+  expect usual.build == 1
+  expect next == Suggestion { ..usual, minutes: next.minutes }
+  expect 0.0 < next.minutes < F64.infinity()
+}
+
+test "a time that's too long for a float is given as the longest that there is" {
+  expect bracketed().next_trial(quotes([], 1e308), 1e308)?.minutes == F64.max_value()
+}
+
+test "one enormous quote doesn't hide the differences among the rest" {
+  var fetch_minutes = quotes([], 5e-300)
+  fetch_minutes[each(0, 1, 7)] = F64.max_value()
+  expect bracketed().next_trial(fetch_minutes, 1e-300)?.build == 4
+}
+
+// Costs of every size, from the smallest float to the largest, in any mixture.
+data AnyCost { digits: u8, power_of_two: PowerOfTwo }
+type PowerOfTwo = Int where -1074 <= it <= 1015
+
+fn AnyCost.minutes(self) -> F64 { F64(@digits).ldexp(@power_of_two) }
+
+test "scaling every cost alike leaves the suggestion as good" (
+  case: Case,
+  costs: [u8; 8],
+  run: u8,
+  scale: PowerOfTwo,
+) {
+  search = case.search()
+  fetch_minutes = List.filled_by(search.builds().size, build => F64(costs[build]))
+  run_minutes = F64(run) + 1.0
+  usual = search.next_trial(fetch_minutes, run_minutes) else return
+
+  scaled = fetch_minutes.map(minutes => minutes.ldexp(scale))
+  next = search.next_trial(scaled, run_minutes.ldexp(scale)) else panic("a build is usable")
+  runs = case.model().expected_runs(next.build, next.max_runs)
+  best = usual.bits / usual.minutes
+  expect (next.bits / (fetch_minutes[next.build] + runs * run_minutes)).is_near(best, best * 1e-9)
+}
+
+test "any costs give a suggestion with finite figures" (
+  case: Case,
+  costs: [AnyCost; 8],
+  run: AnyCost,
+) {
+  search = case.search()
+  fetch_minutes = List.filled_by(search.builds().size, build => costs[build].minutes())
+  next = search.next_trial(fetch_minutes, max(run.minutes(), 5e-324)) else return
+  expect 0.0 <= next.bits <= 1.0 + 1e-9 and 0.0 < next.minutes < F64.infinity()
+  expect next.minutes >= fetch_minutes[next.build]
+}
+
 test "by the model, no usable build teaches more per minute" (case: Case, costs: [u8; 8], run: u8) {
   search = case.search()
   model = case.model()

@@ -154,7 +154,7 @@ export fn Search.next_trial(self, fetch_minutes: [F64], run_minutes: F64) -> Sug
   if not 0.0 < run_minutes < F64.infinity() { fail :bad_run_time }
 
   plans = all_plans(weigh(@builds, @runs(), @rarity), @rarity, fetch_minutes, run_minutes)
-  best_plan(plans, usable_builds(@trials, @builds.size))
+  best_plan(plans, usable_builds(@trials, @builds.size))?.suggestion
 }
 
 data History is Json { builds: List<Build>, rarity: Rarity, trials: List<Trial> }
