@@ -29,6 +29,7 @@
 - Information is about where the fault began. A fetch is spread over a plan to run that build until
   it crashes, at most 1, 2, 4 or more times, up to `rarity`. Ties go to the shorter plan, and then to
   the older build.
+- Information that's within rounding error counts as none, however cheap it is to get.
 - Costs may be of any finite size, and only their ratios matter. A plan's `minutes` stop at the
   largest double.
 - There's still a suggestion once the range is settled, for a caller who wants more confidence.

@@ -106,8 +106,9 @@ fn plans_for(
     noise += start.chance * entropy(crash_if_started)
     faulty_runs += start.chance * math.dot(start.rate_chances, runs_by_rate)
 
-    // Rounding can take either difference just below 0.
-    bits = max(entropy(crash_chance) - noise, 0.0)
+    bits = unless_rounding(entropy(crash_chance) - noise, crash_chance, starts.size)
+
+    // Rounding can take the difference just below 0.
     runs = faulty_runs + max(1.0 - faulty_chance, 0.0) * F64(max_runs)
     minutes = min(fetch + runs * run_minutes, F64.max_value())
     plans.push(Plan {
@@ -117,6 +118,14 @@ fn plans_for(
   }
 
   plans
+}
+
+// A build with nothing to tell gets a few bits from rounding, which would win if it were cheap
+// enough to run. Each start adds a relative error to the chance of a crash, and a tiny absolute one
+// if its own chance was rounded up.
+fn unless_rounding(bits: F64, crash_chance: F64, start_count: Size) -> F64 {
+  error = F64(start_count) * (crash_chance * 1e-13 + 1e-300)
+  if bits > error { bits } else { 0.0 }
 }
 
 // Time is counted in units of the larger cost, so that the sum can't overflow or lose its digits.

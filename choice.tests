@@ -67,6 +67,40 @@ test "one enormous quote doesn't hide the differences among the rest" {
   expect bracketed().next_trial(fetch_minutes, 1e-300)?.build == 4
 }
 
+test "a build with nothing to tell is passed over, however cheap it is to run" {
+  // It's sure to have the fault, and its rate says nothing about builds that have never run.
+  count = each(3, 9, 60, 1000)
+  var search = Search.new(nightlies(count))
+  repeat(edit search, count - 1, :crash, each(1, 30))
+
+  fetch_minutes = List.filled(count - 1, 5.0) + [0.0]
+  expect search.next_trial(fetch_minutes, each(1e-18, 1e-310))?.build != count - 1
+}
+
+test "a build whose chance is too small for a float is passed over too" {
+  var search = bracketed()
+  repeat(edit search, 8, :crash, 5000)
+  repeat(edit search, 0, :clean, 5000)
+  expect search.chances()[0] == F64.smallest_normal()
+  expect search.next_trial(quotes([0], 1e100), 1e-300)?.build != 0
+}
+
+test "a caller who wants nearly certain confidence is still sent to the right build" {
+  var search = bracketed()
+  repeat(edit search, 7, :clean, each(20, 200))
+  expect search.next_trial(quotes([], 5.0), 1.0)?.build == 7
+}
+
+test "when nothing can be learned, the oldest usable build is suggested for one run" {
+  var search = Search.new(nightlies(9))
+  repeat(edit search, 5, :crash, 3)
+  oldest = each(5..9)
+  for build in 0..oldest { search.record(build, :unusable) }
+
+  next = search.next_trial(quotes([8], 5.0), 1.0) else panic("a build is usable")
+  expect next.build == oldest and next.max_runs == 1 and next.bits == 0.0
+}
+
 // Costs of every size, from the smallest float to the largest, in any mixture.
 data AnyCost { digits: u8, power_of_two: PowerOfTwo }
 type PowerOfTwo = Int where -1074 <= it <= 1015
