@@ -22,9 +22,14 @@ pub data Suggestion {
 // `merit` is the square root of the bits per minute, which fits in a float whatever the costs are.
 pub data Plan { suggestion: Suggestion, merit: F64 }
 
-// Returns the best plan for a usable build, or the first if several tie.
+spec fn Plan.is_for(self, build: Int, max_runs: Int) -> Bool {
+  @suggestion.build == build and @suggestion.max_runs == max_runs
+}
+
+// Returns the best plan for a usable build.
 pub fn best_plan(plans: [Plan], usable: [Bool]) -> Plan? {
   proved require every plan in plans { plan.suggestion.build < usable.size }
+  proved require is_in_tie_order(plans)
 
   claim (result is none) == every plan in plans { not usable[plan.suggestion.build] }
   claim if result is some(best) { is_best(best, plans, usable) }
@@ -42,12 +47,30 @@ pub fn best_plan(plans: [Plan], usable: [Bool]) -> Plan? {
   best
 }
 
-spec fn is_best(best: Plan, plans: [Plan], usable: [Bool]) -> Bool {
+pub spec fn is_best(best: Plan, plans: [Plan], usable: [Bool]) -> Bool {
   usable.get(best.suggestion.build) == true
     and (any plan in plans { identical(plan, best) })
     and every plan in plans {
-      not (usable.get(plan.suggestion.build) == true and plan.merit > best.merit)
+      not (usable.get(plan.suggestion.build) == true and beats(plan, best))
     }
+}
+
+spec fn beats(plan: Plan, other: Plan) -> Bool {
+  plan.merit > other.merit
+    or (plan.merit == other.merit and wins_a_tie(plan.suggestion, other.suggestion))
+}
+
+// Ties go to the shorter plan, and then to the older build.
+spec fn wins_a_tie(plan: Suggestion, other: Suggestion) -> Bool {
+  plan.max_runs < other.max_runs or (plan.max_runs == other.max_runs and plan.build < other.build)
+}
+
+spec fn is_in_tie_order(plans: [Plan]) -> Bool {
+  every later in 0..plans.size {
+    every earlier in 0..later {
+      wins_a_tie(plans[earlier].suggestion, plans[later].suggestion)
+    }
+  }
 }
 
 // Returns each build's plans for 1, 2, 4 and so on runs, up to as many as the rarest crash takes.
@@ -61,17 +84,42 @@ pub fn all_plans(
 
   claim every plan in result { plan.suggestion.build < fetch_minutes.size }
   claim result.size >= fetch_minutes.size
-  claim every build in 0..fetch_minutes.size { result[build].suggestion.build == build }
+  claim is_in_tie_order(result)
+
+  // Each build has a plan for one run, and each plan has one that's twice as long, up to the limit.
+  claim every build in 0..fetch_minutes.size { result[build].is_for(build, 1) }
+  claim doubles_up_to(result, fetch_minutes.size, rarity)
 
   rates = crash_rates(rarity).map(rate => rate.value)
   var max_runs = 1
   var plans = plans_for(max_runs, starts, rates, fetch_minutes, run_minutes)
   while max_runs <= rarity / 2 {
+    invariant 1 <= max_runs <= rarity and is_in_tie_order(plans)
+    invariant doubles_up_to(plans, fetch_minutes.size, max_runs)
+    invariant every at, plan in plans {
+      if at + fetch_minutes.size >= plans.size {
+        plan.is_for(at + fetch_minutes.size - plans.size, max_runs)
+      } else {
+        2 * plan.suggestion.max_runs <= max_runs
+      }
+    }
+
     max_runs *= 2
     plans.append(plans_for(max_runs, starts, rates, fetch_minutes, run_minutes))
   }
 
   plans
+}
+
+spec fn doubles_up_to(plans: [Plan], build_count: Size, limit: Int) -> Bool {
+  every at, plan in plans {
+    Suggestion { build, max_runs, .. } = plan.suggestion
+    longer = at + build_count
+    1 <= max_runs <= limit
+      and if 2 * max_runs <= limit {
+        longer < plans.size and plans[longer].is_for(build, 2 * max_runs)
+      }
+  }
 }
 
 // Returns a plan for each build. Its bits are the mutual information between the start and whether
@@ -89,7 +137,7 @@ fn plans_for(
   proved require starts.size == fetch_minutes.size + 1
 
   claim result.size == fetch_minutes.size
-  claim every build, plan in result { plan.suggestion.build == build }
+  claim every build, plan in result { plan.is_for(build, max_runs) }
 
   // For a faulty build at each rate, the chance of a crash within the limit, and the runs it takes.
   crash_by_rate = rates.map(rate => -(F64(max_runs) * (-rate).log1p()).expm1())

@@ -36,6 +36,24 @@ test "an unusable build isn't suggested, until it has run" {
   expect search.next_trial(quotes([], 5.0), 1.0)?.build == 6
 }
 
+test "a tie goes to the shorter plan, and then to the older build" {
+  // The oldest build has crashed, so the start is known and every plan is worth nothing.
+  var search = Search.new(nightlies(9))
+  search.record(0, :crash)
+  oldest = each(0..9)
+  for build in 0..oldest { search.record(build, :unusable) }
+
+  next = search.next_trial(quotes([8], 5.0), 1.0) else panic("a build is usable")
+  expect next.build == oldest and next.max_runs == 1
+}
+
+test "a tie between plans that do teach something goes to the shorter" {
+  // Beside the fetch the runs cost nothing, and 16 of them are as sure to crash as any more.
+  var search = Search.new(nightlies(2))
+  repeat(edit search, 1, :crash, 1000)
+  expect search.next_trial([1e30, 1e30], 1.0)?.max_runs == 16
+}
+
 test "costs that make no sense are refused" {
   search = bracketed()
   expect search.next_trial([1.0], 1.0) fails :wrong_quote_count

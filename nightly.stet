@@ -4,7 +4,7 @@
 import json { Json }
 import ./belief { Rarity, chances_of, weigh }
 import ./builds { Build, can_be_searched, find_problem }
-import ./choice { Suggestion, all_plans, best_plan }
+import ./choice { Suggestion, all_plans, best_plan, is_best }
 import ./problems { Problem }
 import ./range { Report, likely_range }
 import ./trials { Outcome, Runs, Trial, all_within, is_usable, runs_by_build, times, usable_builds }
@@ -144,6 +144,15 @@ export fn Search.next_trial(self, fetch_minutes: [F64], run_minutes: F64) -> Sug
 
   claim if succeeds and result is some(next) {
     next.build < @builds.size and is_usable(@trials, next.build)
+  }
+
+  // No plan for a usable build beats the suggested one.
+  claim if succeeds and result is some(next) {
+    plans = all_plans(weigh(@builds, @runs(), @rarity), @rarity, fetch_minutes, run_minutes)
+    any plan in plans {
+      identical(plan.suggestion, next)
+        and is_best(plan, plans, usable_builds(@trials, @builds.size))
+    }
   }
 
   if fetch_minutes.size != @builds.size { fail :wrong_quote_count }
