@@ -143,16 +143,40 @@ test "scaling every cost alike leaves the suggestion as good" (
   expect (next.bits / (fetch_minutes[next.build] + runs * run_minutes)).is_near(best, best * 1e-9)
 }
 
-test "any costs give a suggestion with finite figures" (
+test "costs of any size get the model's best plan, with finite figures" (
   case: Case,
   costs: [AnyCost; 8],
   run: AnyCost,
 ) {
   search = case.search()
+  model = case.model()
   fetch_minutes = List.filled_by(search.builds().size, build => costs[build].minutes())
-  next = search.next_trial(fetch_minutes, max(run.minutes(), 5e-324)) else return
-  expect 0.0 <= next.bits <= 1.0 + 1e-9 and 0.0 < next.minutes < F64.infinity()
-  expect next.minutes >= fetch_minutes[next.build]
+  run_minutes = max(run.minutes(), 5e-324)
+  next = search.next_trial(fetch_minutes, run_minutes) else return
+  expect next.bits.is_near(model.expected_bits(next.build, next.max_runs), 1e-11)
+  expect fetch_minutes[next.build] <= next.minutes and 0.0 < next.minutes < F64.infinity()
+
+  time = model.log_of_minutes(next.build, next.max_runs, fetch_minutes[next.build], run_minutes)
+  for build in usable_in(search) {
+    for max_runs in run_limits(case.rarity) {
+      // Any less than this may be the model's own rounding.
+      bits = model.expected_bits(build, max_runs)
+      if bits < 1e-7 { continue }
+
+      other_time = model.log_of_minutes(build, max_runs, fetch_minutes[build], run_minutes)
+      expect bits.ln() - other_time <= next.bits.ln() - time + 1e-6
+    }
+  }
+}
+
+fn usable_in(search: Search) -> List<Int> {
+  List.filled_by(search.builds().size, build => build).filter(build => {
+    search.history().last_where(trial => trial.build == build)?.outcome != :unusable
+  })
+}
+
+fn run_limits(rarity: Int) -> List<Int> {
+  List.filled_by(63, power => 1 << power).filter(limit => limit <= rarity)
 }
 
 test "by the model, no usable build teaches more per minute" (case: Case, costs: [u8; 8], run: u8) {
@@ -160,9 +184,7 @@ test "by the model, no usable build teaches more per minute" (case: Case, costs:
   model = case.model()
   fetch_minutes = List.filled_by(search.builds().size, build => F64(costs[build]))
   run_minutes = F64(run) + 0.5
-  usable = List.filled_by(fetch_minutes.size, build => build).filter(build => {
-    search.history().last_where(trial => trial.build == build)?.outcome != :unusable
-  })
+  usable = usable_in(search)
 
   suggestion = search.next_trial(fetch_minutes, run_minutes)
   expect (suggestion is none) == usable.is_empty()
@@ -172,7 +194,7 @@ test "by the model, no usable build teaches more per minute" (case: Case, costs:
   runs = model.expected_runs(next.build, next.max_runs)
   expect next.minutes.is_near(fetch_minutes[next.build] + runs * run_minutes, 1e-6)
   for build in usable {
-    for max_runs in List.filled_by(63, power => 1 << power).filter(limit => limit <= case.rarity) {
+    for max_runs in run_limits(case.rarity) {
       minutes = fetch_minutes[build] + model.expected_runs(build, max_runs) * run_minutes
       expect model.expected_bits(build, max_runs) / minutes <= next.bits / next.minutes + 1e-9
     }

@@ -89,3 +89,10 @@ pub fn Model.expected_runs(self, build: Int, max_runs: Int) -> F64 {
       * if rate == 0.0 { F64(max_runs) } else { guess.chance_of_a_crash_in(build, max_runs) / rate }
   })
 }
+
+// Returns the logarithm of a plan's expected minutes, which no cost can make overflow.
+pub fn Model.log_of_minutes(self, build: Int, max_runs: Int, fetch: F64, run: F64) -> F64 {
+  fetching = fetch.ln()
+  running = @expected_runs(build, max_runs).ln() + run.ln()
+  max(fetching, running) + (-(fetching - running).abs()).exp().log1p()
+}
