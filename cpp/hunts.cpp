@@ -1,32 +1,11 @@
 // Runs whole searches for a known fault, to test what only shows over many trials.
-#include "archive.hpp"
-#include "expect.hpp"
-#include "nightly.hpp"
+#include "hunt.hpp"
 
 using nightly::Search;
 
-struct Hunt {
-  nightly::Report report;
-  double minutes = 0;
-};
-
-// Follows the library's suggestions until its range is settled, at 95% confidence.
-static Hunt hunt(Archive archive, std::mt19937 &random, bool quotes_honestly = true) {
-  Search search(nightlies(archive.size));
-  Hunt hunt;
-  for (int trials = 0; !(hunt.report = search.report(0.95)).is_settled; trials++) {
-    EXPECT(trials < 20000);
-    std::vector<double> quotes = archive.quotes();
-    std::vector<double> quoted = quotes_honestly ? quotes : std::vector<double>(archive.size, 0);
-    int64_t build = search.next_trial(quoted, archive.run_minutes).value().build;
-    hunt.minutes += quotes[build] + archive.run_minutes;
-    search.record(build, archive.run(build, random));
-  }
-  return hunt;
-}
-
-static bool includes(const nightly::Report &report, int64_t start) {
-  return report.last_good.value_or(-1) < start && start <= report.first_bad.value_or(start);
+// Hunts among nightlies, at 95% confidence.
+static Hunt hunt(const Archive &archive, std::mt19937 &random, bool quotes_honestly = true) {
+  return hunt(Search(nightlies(archive.size)), archive, 0.95, random, quotes_honestly);
 }
 
 // A true 95% gives 190 right in 200, with a standard deviation of 3. This allows for two of those.
