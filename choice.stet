@@ -172,7 +172,7 @@ fn plans_for(
 // enough to run. Each start adds a relative error to the chance of a crash, and a tiny absolute one
 // if its own chance was rounded up.
 fn unless_rounding(bits: F64, crash_chance: F64, start_count: Size) -> F64 {
-  error = F64(start_count) * (crash_chance * 1e-13 + 1e-300)
+  error = F64(start_count) * (crash_chance + 1e-287) * 1e-13
   if bits > error { bits } else { 0.0 }
 }
 
