@@ -1,4 +1,8 @@
 // Tests the built library as a C++ program sees it.
+#include <cfloat>
+#include <cmath>
+#include <thread>
+
 #include "archive.hpp"
 #include "expect.hpp"
 #include "nightly.hpp"
@@ -84,6 +88,71 @@ static void a_saved_search_resumes() {
   EXPECT_REFUSED(Search::resume(""), "can't be read");
 }
 
+static void extreme_costs_give_the_usual_trial() {
+  Search search(nightlies(4));
+  EXPECT(search.next_trial({0, 0, 0, 0}, 1).value().build == 1);
+  EXPECT(search.next_trial({0, 0, 0, 0}, 1e-310).value().build == 1);
+
+  nightly::Suggestion plan = search.next_trial({1e308, 1e308, 1e308, 1e308}, 1e308).value();
+  EXPECT(plan.build == 1 && plan.minutes == DBL_MAX);
+}
+
+static void every_argument_reaches_the_library_whole() {
+  std::string name("a\0\"\xc3\xa9", 5);
+  Search search({{name, {0, 1, 1}}, {"a", {9999, 12, 31}}}, INT64_MAX);
+  EXPECT(search.save().find("\"rarity\":9223372036854775807") != std::string::npos);
+
+  std::vector<nightly::Build> builds = Search::resume(search.save()).builds();
+  EXPECT(builds.at(0).name == name && builds.at(1).name == "a");
+  nightly::Date last = builds.at(1).date;
+  EXPECT(last.year == 9999 && last.month == 12 && last.day == 31);
+  EXPECT_REFUSED(search.record(int64_t(1) << 32, Outcome::crash), "there's no build 4294967296");
+}
+
+// Position 0 mustn't be taken for none, at either end.
+static void a_report_can_name_build_0() {
+  Search search(nightlies(2));
+  for (int run = 0; run < 10; run++) {
+    search.record(0, Outcome::clean);
+    search.record(1, Outcome::crash);
+  }
+  nightly::Report report = search.report(0.5);
+  EXPECT(report.last_good == 0 && std::abs(report.confidence - search.chances()[1]) < 1e-12);
+
+  search.record(0, Outcome::crash);
+  EXPECT(!search.report(0.5).last_good && search.report(0.5).first_bad == 0);
+}
+
+// Each thread reads the shared search, records in a copy of its own, and is refused in its own way.
+static void threads_can_read_one_search_at_once() {
+  Search search(nightlies(30));
+  search.record(20, Outcome::crash);
+  for (int run = 0; run < 50; run++) search.record(10, Outcome::clean);
+
+  const std::vector<double> quotes(30, 5), chances = search.chances();
+  const int64_t next = search.next_trial(quotes, 1).value().build;
+  const double confidence = search.report(0.5).confidence;
+
+  std::vector<std::thread> threads;
+  for (int number = 0; number < 4; number++) {
+    threads.emplace_back([&, number] {
+      for (int round = 0; round < 200; round++) {
+        EXPECT(search.chances() == chances && search.report(0.5).confidence == confidence);
+        EXPECT(search.next_trial(quotes, 1).value().build == next);
+
+        Search own = Search::resume(search.save());
+        own.record(number, Outcome::crash);
+        EXPECT(own.history().size() == 52 && own.report(0.5).first_bad == number);
+
+        if (number % 2) EXPECT_REFUSED(Search({{"a", {2026, 2, 30}}}), "isn't a valid Date");
+        else EXPECT_REFUSED(own.record(0, Outcome(9)), "isn't of its type");
+      }
+    });
+  }
+  for (std::thread &thread : threads) thread.join();
+  EXPECT(search.history().size() == 51);
+}
+
 static void bad_builds_throw() {
   EXPECT_REFUSED(Search(nightlies(0)), "there are no builds");
   EXPECT_REFUSED(Search(nightlies(2), 1), "the rarest crash");
@@ -113,6 +182,10 @@ int main() {
   an_unusable_build_stays_in_the_range();
   quotes_steer_the_next_trial();
   a_saved_search_resumes();
+  extreme_costs_give_the_usual_trial();
+  every_argument_reaches_the_library_whole();
+  a_report_can_name_build_0();
+  threads_can_read_one_search_at_once();
   bad_builds_throw();
   a_search_outlives_bad_arguments();
 }
