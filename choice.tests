@@ -1,4 +1,5 @@
 import random
+import ./model { Model }
 import ./nightly { Search }
 import ./samples { Case, Trials, builds_on, nightlies, repeat }
 
@@ -72,7 +73,8 @@ test "the unit of time doesn't change the suggestion" {
 
   expect usual.build == 1
   expect next == Suggestion { ..usual, minutes: next.minutes }
-  expect 0.0 < next.minutes < F64.infinity()
+  expected = min(usual.minutes * unit, F64.max_value())
+  expect 0.0 < next.minutes < F64.infinity() and next.minutes.is_near(expected, expected * 1e-9)
 }
 
 test "a time that's too long for a float is given as the longest that there is" {
@@ -107,6 +109,19 @@ test "a caller who wants nearly certain confidence is still sent to the right bu
   var search = bracketed()
   repeat(edit search, 7, :clean, each(20, 200))
   expect search.next_trial(quotes([], 5.0), 1.0)?.build == 7
+}
+
+test "a little real information isn't taken for rounding" {
+  // The dates make build 1 two million times as suspect as build 2, and only it can tell them
+  // apart.
+  days = [0, 2_000_000, 2_000_000]
+  var search = Search.new(builds_on(days))
+  search.record(2, :crash)
+  search.record(0, :unusable)
+
+  next = search.next_trial([5.0, 5.0, 0.0], 1.0) else panic("a build is usable")
+  expected = Model.new(days, 200).after(2, :crash).expected_bits(1, next.max_runs)
+  expect next.build == 1 and next.bits.is_near(expected, expected * 1e-6)
 }
 
 test "when nothing can be learned, the oldest usable build is suggested for one run" {

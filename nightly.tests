@@ -1,3 +1,5 @@
+import random
+import ./model { Model }
 import ./samples { Case, builds_on, nightlies, repeat }
 
 test "a search needs builds, from oldest to newest, each with its own name" {
@@ -21,6 +23,10 @@ test "the rarest crash has to be intermittent" {
   expect Search.new(nightlies(2), each(1, 0, Int.min_value())) fails :bad_rarity
 }
 
+test "unless it's told otherwise, a search allows for one crash in 200 runs" {
+  expect Search.new(nightlies(2)) == Search.new(nightlies(2), 200)
+}
+
 test "trials are kept in order, and counted for each build" {
   var search = Search.new(nightlies(3))
   search.record(2, :crash)
@@ -36,6 +42,35 @@ test "a trial of a build that isn't there is refused" {
   build = each(-1, 3, Int.max_value())
   expect search.record(build, :crash) fails :no_such_build(build)
   expect search.history().is_empty()
+}
+
+// Generated cases have at most 8 builds and 40 trials.
+test "a long search among many builds keeps every trial, and agrees with the model" {
+  var rng = random.new(each(1, 2, 3))
+  days = List.filled_by(300, _ => rng.below(600)).sorted()
+  start = 150 + rng.below(100)
+  var search = Search.new(builds_on(days)), model = Model.new(days, 200), trials = List<Trial>()
+  for _ in 0..300 {
+    build = rng.below(300)
+    outcome: Outcome = if build >= start and rng.chance(0.1) { :crash } else { :clean }
+    search.record(build, outcome)
+    model = model.after(build, outcome)
+    trials.push(Trial { build, outcome })
+  }
+
+  expect Search.resume(search.save()).history() == trials
+  for at, chance in search.chances() {
+    expect chance.is_near(model.chance_within(at, at), chance * 1e-9)
+  }
+
+  report = search.report(0.95)
+  first = (report.last_good else -1) + 1
+  expect report.confidence.is_near(model.chance_within(first, 300), 1e-9)
+  expect (report.crash_rate else 0.0).is_near(model.mean_rate(), 1e-9)
+
+  next = search.next_trial(List.filled(300, 5.0), 1.0) else panic("every build is usable")
+  expect next.bits.is_near(model.expected_bits(next.build, next.max_runs), 1e-9)
+  expect next.minutes.is_near(5.0 + model.expected_runs(next.build, next.max_runs), 1e-6)
 }
 
 // Histories like this one are on testers' disks, so later versions have to read it.
