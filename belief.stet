@@ -29,6 +29,7 @@ pub fn weigh(builds: [Build], runs: [Runs], rarity: Rarity) -> List<Start> {
   proved require runs.size == builds.size >= 1
 
   claim result.size == builds.size + 1
+  claim every start in result { start.rate_chances.size == crash_rates(rarity).size }
   claim every at, start in result {
     if at <= last_start(runs) { start.chance > 0.0 } else { start.chance == 0.0 }
   }
@@ -60,6 +61,8 @@ fn above_zero(chance: F64) -> F64 {
 // Before any trial, a build is as suspect as the number of days of changes that it brought in. Each
 // end also gets a share, since the fault may lie outside the builds.
 fn prior_weight(builds: [Build], start: Size) -> F64 {
+  proved require builds.size >= 1
+
   days = if 0 < start < builds.size {
     days_between(builds[start - 1], builds[start])
   } else {
@@ -104,24 +107,26 @@ data Fit { log_likelihood: F64, rate_chances: List<F64>, crash_rate: F64 }
 
 // Each start is fitted to the runs of the builds that it says have the fault.
 fn fit_each_start(runs: [Runs], rates: [Rate]) -> List<Fit> {
-  claim result.size == runs.size + 1
+  proved require rates.size >= 1
 
-  var faulty = Runs {}
-  var fits = List.filled(runs.size + 1, fit(faulty, rates))
+  claim result.size == runs.size + 1
+  claim every each_fit in result { each_fit.rate_chances.size == rates.size }
+
+  var crashes = 0.0, clean = 0.0
+  var fits = List.filled(runs.size + 1, fit(crashes, clean, rates))
   for at, build in reverse runs {
-    faulty.crashes += build.crashes
-    faulty.clean += build.clean
-    fits[at] = if build == Runs {} { fits[at + 1] } else { fit(faulty, rates) }
+    crashes += F64(build.crashes)
+    clean += F64(build.clean)
+    fits[at] = if build == Runs {} { fits[at + 1] } else { fit(crashes, clean, rates) }
   }
 
   fits
 }
 
-fn fit(runs: Runs, rates: [Rate]) -> Fit {
-  logs = rates.map(rate => {
-    F64(runs.crashes) * rate.log_of_crash + F64(runs.clean) * rate.log_of_clean
-  })
+fn fit(crashes: F64, clean: F64, rates: [Rate]) -> Fit {
+  proved require rates.size >= 1
 
+  logs = rates.map(rate => crashes * rate.log_of_crash + clean * rate.log_of_clean)
   peak = logs.max() else panic("there's always a rate")
   likelihoods = logs.map(log => (log - peak).exp())
   total = likelihoods.sum()

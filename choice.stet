@@ -81,6 +81,7 @@ pub fn all_plans(
   run_minutes: F64,
 ) -> List<Plan> {
   proved require starts.size == fetch_minutes.size + 1
+  proved require every start in starts { start.rate_chances.size == crash_rates(rarity).size }
 
   claim every plan in result { plan.suggestion.build < fetch_minutes.size }
   claim result.size >= fetch_minutes.size
@@ -135,6 +136,7 @@ fn plans_for(
   run_minutes: F64,
 ) -> List<Plan> {
   proved require starts.size == fetch_minutes.size + 1
+  proved require every start in starts { start.rate_chances.size == rates.size }
 
   claim result.size == fetch_minutes.size
   claim every build, plan in result { plan.is_for(build, max_runs) }

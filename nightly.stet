@@ -1,6 +1,9 @@
 // Finds the build in which an intermittent crash began. The caller fetches and runs the builds, and
 // the library weighs the results.
 
+// A release has to prove that no call panics, in this file or in any code that it reaches.
+must not panic
+
 import json { Json }
 import ./belief { Rarity, chances_of, weigh }
 import ./builds { Build, can_be_searched, find_problem }

@@ -21,8 +21,10 @@ pub fn unusable_is_no_evidence(search: Search, build: Int, confidence: F64) -> P
 
   was = search.report(confidence)
   now = later.report(confidence)
+  chances_were = search.chances()
+  chances_now = later.chances()
   proof_only(
-    identical(later.chances(), search.chances())
+    identical(chances_now, chances_were)
       and identical(now, Report { ..was, is_settled: now.is_settled })
   )
 }
