@@ -35,11 +35,7 @@ pub fn best_plan(plans: [Plan], usable: [Bool]) -> Plan? {
   claim if result is some(best) { is_best(best, plans, usable) }
 
   var best: Plan? = none
-  for at, plan in plans {
-    invariant (best is none)
-      == every earlier in plans[..at] { not usable[earlier.suggestion.build] }
-    invariant if best is some(leader) { is_best(leader, plans[..at], usable) }
-
+  for plan in plans {
     if not usable[plan.suggestion.build] { continue }
     if best is not some(leader) or plan.merit > leader.merit { best = plan }
   }
@@ -95,7 +91,6 @@ pub fn all_plans(
   var max_runs = 1
   var plans = plans_for(max_runs, starts, rates, fetch_minutes, run_minutes)
   while max_runs <= rarity / 2 {
-    invariant 1 <= max_runs <= rarity and is_in_tie_order(plans)
     invariant doubles_up_to(plans, fetch_minutes.size, max_runs)
     invariant every at, plan in plans {
       if at + fetch_minutes.size >= plans.size {

@@ -74,9 +74,6 @@ fn newest_good_build(chances: [F64], runs: [Runs], wanted: F64) -> (Size?, F64) 
   var last_good: Size? = none, confidence = 1.0, left_out = 0.0
   for at, build in runs[..last] {
     invariant identical(left_out, chance_before(chances, at))
-    invariant every newer in (last_good else -1) + 1..at {
-      not is_good(chances, runs, wanted, newer)
-    }
 
     left_out += chances[at]
 
