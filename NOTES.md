@@ -1,6 +1,11 @@
 # Notes
 
 ## Open questions
+- **Must the confidence hold for each fault, or on average over faults?** Today rule 6 holds on
+  average, over starts and rates as they're weighed below. It falls well short for a crash that's as
+  rare as `rarity` allows, and for a fault that the dates make unlikely. README.md has the figures.
+  Weighing rarer rates, or trusting the dates less, would narrow that gap. Either would change every
+  answer, and the first would lengthen searches, so both are left for the owner.
 - **Can a build from before the fault crash too?** SPEC.md speaks of one crash, so the library takes
   every reported crash to be that one, and a crash proves that the build has the fault. The launcher
   has to leave out a run that died of something else. One wrong crash report on an old build makes
@@ -22,8 +27,9 @@
 - Builds may share a date, and then keep the order given. They can't share a name.
 - Before any trial, a build is as suspect as the days since the one before it, counted as at least
   1. "In or before the oldest build" and "in no build" each count as a twentieth of all the days, or 1.
-- The crash rates that are weighed go from 95% down to one in `rarity`, each 0.8 of the last, and all
-  begin equally likely. So the reported rate is rough, and never above 95%.
+- The crash rates that are weighed go from 95% down to the first at or below one in `rarity`, each
+  0.8 of the last, and all begin equally likely. The reported rate is their mean over every start, so
+  it's rough, and never above 95%.
 - A build's latest trial decides whether it's usable. Its earlier runs still count as evidence.
 - If every build is unusable, the range is settled and covers everything.
 - Information is about where the fault began. A fetch is spread over a plan to run that build until

@@ -52,7 +52,7 @@ nightly::Report hunt() {
 
 | Call | What it does |
 |-|-|
-| `Search(builds, rarity = 200)` | Begins with builds from oldest to newest, which other calls name by position. It allows for a crash as rare as one in `rarity` runs. |
+| `Search(builds, rarity = 200)` | Begins with builds from oldest to newest, which other calls name by position. It allows for a crash as rare as one in `rarity` runs, but leave it some room (see below). |
 | `next_trial(fetch_minutes, run_minutes)` | Suggests a build, or nothing if none is usable. Ask again after each run. |
 | `record(build, outcome)` | Records a trial of any build, suggested or not. |
 | `report(confidence)` | Says that the fault began after `last_good` and no later than `first_bad`. With no `last_good` it may be older than every build, and with no `first_bad` it may be in none. `is_settled` means that no usable build is left between them. |
@@ -64,34 +64,71 @@ A bad argument or an unreadable history throws `nightly::Error`, and changes not
 
 - **Record only the crash that you're chasing.** One crash is taken as proof that a build has the fault.
 - **Record the clean runs too,** or the crash looks more frequent than it is, and builds are cleared
-  too soon. The same happens if the crash is rarer than `rarity` allows for.
+  too soon. The same happens if the crash is about as rare as `rarity` allows for, or rarer.
 
 With ten years of nightlies, a suggestion takes about 3 ms. With 100,000 builds and a million trials,
 it takes 0.2 s, in a process of about 110 MB.
 
+## How far to trust the confidence
+
+The confidence is right on average, over faults of every rate down to one in `rarity` that are more
+likely to begin after a longer gap between builds. For one particular fault it can be too high:
+
+| The fault, equally likely to be in any build | `rarity` | A 95% range was right in |
+|-|-|-|
+| Crashes 2%, 10%, 50% or 100% of runs, among 60 nightlies | 200 | at least 96% of 2,000 hunts each |
+| Crashes one run in 200, among 8 nightlies | 200 | **78%** of 2,000 hunts |
+| The same | 800 | 96% of 1,000 hunts |
+| Crashes 2% of runs, among 20 nightlies with a year's gap | 200 | **about 60%** of 200 hunts |
+
+So set `rarity` to about four times the runs that you expect between crashes. If a long gap in the
+dates doesn't mean more changes, give the builds evenly spaced dates. A low confidence, such as 50%,
+overstates the case for a rare crash even with that much room.
+
 ## What's proved
 
-These hold for every call that returns. Running out of memory isn't covered.
+These are about the Stet library, and hold for every call that returns.
 
 - **One clean run never rules a build out.** A build's chance is zero only if an older build has
   crashed. The range leaves out older builds only after two clean runs, of `last_good` or of builds
   between it and `first_bad`.
 - **An unusable build is no evidence.** Reporting one changes no chance, neither end of the range,
-  and not its confidence.
+  and neither its confidence nor its crash rate.
 - **The range never separates builds that weren't tested apart.** It ends at the oldest build that
   crashed, and begins after one that ran clean. A build that has never run is inside or outside the
   range together with the next one. It's settled exactly when no usable build is between its ends.
+- **The range is the narrowest** that those rules allow at the confidence asked for. Its confidence
+  is 1 less the `chances()` of the older builds that it leaves out. The sizes of those chances are
+  only tested.
 - **Trial counts survive exactly.** The counts are those of the trials recorded, and whatever is saved
   resumes as the same search. Storing the text is the launcher's job.
 - **An unusable build is never suggested,** and there's a suggestion whenever a build is usable.
+- **No usable build's plan scores higher than the suggested one.** Every build has plans for 1, 2, 4
+  and so on runs, up to `rarity`. Equal scores go to the shorter plan, and then to the older build.
+  That a score measures information per minute is only tested.
+- **A search's builds are in date order, and no two share a name,** also after resuming. A new search
+  accepts every such list that isn't empty, with any `rarity` from 2 up.
+- **The list of crash rates** goes from 95% down to one in `rarity`, however large that is. A rate is
+  reported exactly when something has crashed, and is never above 95%. Its size is only tested.
+- **No call panics,** as by an overflow or a bad index. Running out of memory isn't covered, and it
+  isn't proved that every call ends.
+
+## What's checked at run time
+
+A date, a name's UTF-8 and an outcome are checked as they arrive from C++. A saved history is checked
+as it's read.
 
 ## What's only tested
 
-- The sizes of the chances and of the confidence, that the range is the narrowest, and that the
-  suggestion teaches the most per minute. These are compared with a slow, plain model. The chooser
-  looks only one build ahead, so a whole search isn't always the shortest possible.
-- That the confidence is honest. In simulated hunts among 60 builds, with crash rates from 2% to
-  100%, a 95% range was right at least 96% of the time in 2,000 hunts at each rate. The tests repeat
-  200 of each.
-- That following the suggestions settles the range, and that a malformed history is refused.
-- The C++ wrapper and the launcher.
+- The sizes of the chances and of the crash rate, and that the suggestion teaches the most per minute.
+  These are compared with a slow, plain model, at any rarity, with gaps of up to centuries, and with
+  costs from the smallest double to nearly the largest. Most of those searches have at most 8 builds,
+  and three have 300. The chooser looks only one build ahead, so a whole search isn't always the
+  shortest possible.
+- That the confidence is right on average, and neither too high nor too low. That's tested at 50%, 80%,
+  95% and 99%, with rarities from 2 to 2,000, among 1 to 300 builds that are daily, monthly, on one
+  day, in bursts or split by a gap. The tests also repeat 200 hunts for the table's first, second and
+  last rows, and try its advice on `rarity` with more frequent crashes.
+- That following the suggestions settles the range, for rarities up to 1,000 and ordinary costs.
+- That a malformed history is refused, and that `history()` gives every trial.
+- The C++ wrapper, including several threads that read one search, and the launcher.

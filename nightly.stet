@@ -22,8 +22,9 @@ export const default_rarity = 200
 // Begins a search among builds that go from oldest to newest. Other calls name a build by its
 // position in this list, counting from 0.
 //
-// The search allows for a crash as rare as one in `rarity` runs. A larger number makes it slower to
-// decide that no build has the fault, and one that's too small makes it overconfident.
+// The search allows for a crash as rare as one in `rarity` runs, but is overconfident near that
+// limit. So pass about four times the runs that you expect between crashes. A larger number makes
+// it slower to decide that no build has the fault.
 export fn Search.new(builds: [Build], rarity: Int = default_rarity) -> Search fails Problem {
   claim fails == (not can_be_searched(builds) or rarity < 2)
   claim if succeeds {
