@@ -165,7 +165,7 @@ fn plans_for(
   plans
 }
 
-// A build with nothing to tell gets a few bits from rounding, which would win if it were cheap
+// A build with nothing to tell gets about 1e-15 bits from rounding, and would win if it were cheap
 // enough to run. Each start adds a relative error to the chance of a crash, and a tiny absolute one
 // if its own chance was rounded up.
 fn unless_rounding(bits: F64, crash_chance: F64, start_count: Size) -> F64 {
