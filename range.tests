@@ -93,6 +93,16 @@ test "one clean run doesn't clear a build, even when the dates favor the next" {
   expect search.report(0.95).last_good == 0
 }
 
+test "two clean runs don't clear the older of two monthly builds of a 1% crash" {
+  var search = Search.new(builds_on([0, 31]))
+  repeat(edit search, 1, :crash, 10)
+  repeat(edit search, 1, :clean, 990)
+  repeat(edit search, 0, :clean, 2)
+
+  report = search.report(0.95)
+  expect report.last_good is none and not report.is_settled
+}
+
 test "a crash on a build that had been cleared moves the range back" {
   var search = bracketed()
   search.record(1, :crash)
