@@ -1,5 +1,5 @@
 import ./nightly { Search }
-import ./samples { Case, builds_on, nightlies, repeat }
+import ./samples { Case, Trials, builds_on, nightlies, repeat }
 
 test "the chances are those of a plain table of starts and rates" (case: Case) {
   model = case.model()
@@ -12,6 +12,32 @@ test "the chances are those of a plain table of starts and rates" (case: Case) {
 test "a build that follows a gap has more changes in it, and so is more suspect" {
   chances = Search.new(builds_on([0, 1, 1, 7])).chances()
   expect chances == [0.1, 0.1, 0.1, 0.6, 0.1]
+}
+
+type BuildCount = Int where 1 <= it <= 60
+type Spacing = Int where 1 <= it <= 40_000
+
+test "evenly spaced builds have the chances of nightlies, whatever their spacing" (
+  count: BuildCount,
+  spacing: Spacing,
+  trials: Trials,
+) {
+  var spaced = Search.new(builds_on(List.filled_by(count, at => at * spacing)))
+  var daily = Search.new(nightlies(count))
+  for trial in trials {
+    spaced.record(Int(trial.pick) % count, trial.outcome)
+    daily.record(Int(trial.pick) % count, trial.outcome)
+  }
+
+  expected = daily.chances()
+  for start, chance in spaced.chances() { expect chance.is_near(expected[start], chance * 1e-9) }
+}
+
+// It has its own changes and all the earlier ones, so it can't have the fewest.
+test "whatever the dates, the oldest build doesn't begin as the least suspect" (case: Case) {
+  count = case.days().size
+  chances = Search.new(builds_on(case.days())).chances()
+  expect count == 1 or chances[1..count].any(chance => chance <= chances[0])
 }
 
 test "a clean run counts against a build by at most 20 to 1" (case: Case, pick: u8) {

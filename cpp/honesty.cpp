@@ -22,6 +22,10 @@ static Calendar daily(int count) {
   return calendar("daily", count, [](int at) { return at; });
 }
 
+static Calendar monthly(int count) {
+  return calendar("a month apart", count, [](int at) { return at * 30; });
+}
+
 static Calendar with_a_gap() {
   return calendar("with a year's gap", 20, [](int at) { return at < 15 ? at : at + 365; });
 }
@@ -90,7 +94,7 @@ static void the_confidence_is_exact_on_average() {
       {daily(8), 200, 300},
       {daily(300), 5, 300},
       {calendar("on one day", 12, [](int) { return 0; }), 20, 1000},
-      {calendar("a month apart", 12, [](int at) { return at * 30; }), 2, 1000},
+      {monthly(12), 2, 1000},
       {calendar("in bursts", 20, [](int at) { return at / 5 * 30; }), 20, 500},
       {with_a_gap(), 20, 500},
   };
@@ -133,12 +137,12 @@ static Tally hunt_at_rate(const Calendar &calendar, double crash_rate, int rarit
   return tally;
 }
 
-// README.md advises a rarity of four times the runs between crashes.
+// README.md advises evenly spaced dates, and a rarity of four times the runs between crashes.
 static void a_rarity_with_room_to_spare_is_honest_for_one_fault() {
   for (double confidence : {0.95, 0.99}) {
     for (double crash_rate : {0.1, 0.3, 1.0}) {
-      for (int size : {2, 12}) {
-        EXPECT(!hunt_at_rate(daily(size), crash_rate, 40, confidence, 500).is_overconfident());
+      for (const Calendar &even : {daily(2), daily(12), monthly(2), monthly(4), monthly(12)}) {
+        EXPECT(!hunt_at_rate(even, crash_rate, 40, confidence, 500).is_overconfident());
       }
     }
   }
