@@ -26,7 +26,8 @@
 ## Other rules that a user would notice
 - Builds may share a date, and then keep the order given. They can't share a name.
 - Before any trial, a build is as suspect as the days since the one before it, counted as at least
-  1. "In or before the oldest build" and "in no build" each count as a twentieth of all the days, or 1.
+  1. "In or before the oldest build" and "in no build" each count as the average gap, a twentieth
+  of all the days, or 1, whichever is most.
 - The crash rates that are weighed go from 95% down to the first at or below one in `rarity`, each
   0.8 of the last, and all begin equally likely. The reported rate is their mean over every start, so
   it's rough, and never above 95%.

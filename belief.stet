@@ -59,20 +59,22 @@ fn above_zero(chance: F64) -> F64 {
 }
 
 // Before any trial, a build is as suspect as the number of days of changes that it brought in. Each
-// end also gets a share, since the fault may lie outside the builds.
+// end also gets a share, since the fault may lie outside the builds. That's never less than the
+// average gap, or the dates alone would clear the oldest of a few builds.
 fn prior_weight(builds: [Build], start: Size) -> F64 {
   proved require builds.size >= 1
 
   days = if 0 < start < builds.size {
     days_between(builds[start - 1], builds[start])
   } else {
-    days_between(builds[0], builds[builds.size - 1]) * outside_share
+    shares = (builds.size - 1).clamp(1, max_shares)
+    days_between(builds[0], builds[builds.size - 1]) / F64(shares)
   }
 
   max(days, 1.0)
 }
 
-const outside_share = 0.05
+const max_shares = 20
 
 fn days_between(older: Build, newer: Build) -> F64 {
   F64(Int(newer.date.day_number()) - Int(older.date.day_number()))

@@ -10,8 +10,8 @@ test "the chances are those of a plain table of starts and rates" (case: Case) {
 }
 
 test "a build that follows a gap has more changes in it, and so is more suspect" {
-  chances = Search.new(builds_on([0, 1, 1, 7])).chances()
-  expect chances == [0.1, 0.1, 0.1, 0.6, 0.1]
+  chances = Search.new(builds_on([0, 1, 1, 9])).chances()
+  expect chances.map(chance => chance * 16.0) == [3.0, 1.0, 1.0, 8.0, 3.0]
 }
 
 type BuildCount = Int where 1 <= it <= 60

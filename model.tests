@@ -11,7 +11,9 @@ pub fn Model.new(days: [Int], rarity: Int) -> Model {
   var rates: List<F64> = [0.95]
   while rates[rates.size - 1] * F64(rarity) > 1.0 { rates.push(0.95 * 0.8.powi(rates.size)) }
 
-  outside = F64(days[days.size - 1] - days[0]) / 20.0
+  span = F64(days[days.size - 1] - days[0])
+  average_gap = if days.size == 1 { 0.0 } else { span / F64(days.size - 1) }
+  outside = max(span / 20.0, average_gap)
   var guesses = List<Guess>()
   for start in 0..=days.size {
     weight = if start == 0 or start == days.size {

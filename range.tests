@@ -83,14 +83,14 @@ test "unusable builds stay in the range together, until one of them runs" {
 }
 
 test "one clean run doesn't clear a build, even when the dates favor the next" {
-  var search = Search.new(builds_on([0, 1000]))
-  repeat(edit search, 1, :crash, 50)
-  search.record(0, :clean)
-  expect search.chances()[1] > 0.99
+  var search = Search.new(builds_on(List.filled(20, 0) + [1000]))
+  repeat(edit search, 20, :crash, 50)
+  search.record(19, :clean)
+  expect search.chances()[20] > 0.99
   expect search.report(0.95).last_good is none
 
-  search.record(0, :clean)
-  expect search.report(0.95).last_good == 0
+  search.record(19, :clean)
+  expect search.report(0.95).last_good == 19
 }
 
 test "two clean runs don't clear the older of two monthly builds of a 1% crash" {

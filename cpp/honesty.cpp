@@ -68,7 +68,9 @@ struct Tally {
 
 // These two draw a fault with the chances that NOTES.md gives it before any trial.
 static int64_t draw_start(const std::vector<int> &days, std::mt19937 &random) {
-  double outside = std::max((days.back() - days.front()) / 20.0, 1.0);
+  double span = days.back() - days.front();
+  double average_gap = days.size() == 1 ? 0 : span / (days.size() - 1);
+  double outside = std::max({span / 20, average_gap, 1.0});
   std::vector<double> totals{outside};
   for (size_t at = 1; at < days.size(); at++) {
     totals.push_back(totals.back() + std::max(days[at] - days[at - 1], 1));
