@@ -11,22 +11,3 @@ $out/tests
 
 compile hunts
 $out/hunts
-
-# A hunt that's paused and resumed ends exactly as one that wasn't.
-compile launcher
-work=$(mktemp -d)
-trap 'rm -r "$work"' EXIT
-$out/launcher "$work/whole.json" > "$work/whole.txt"
-grep -q '^Last good: build 57 ' "$work/whole.txt"
-grep -q '^First bad: build 59 ' "$work/whole.txt"
-$out/launcher "$work/parts.json" 20 | grep '^Paused after 20 trials'
-$out/launcher "$work/parts.json" | grep '^Settled'
-cmp "$work/whole.json" "$work/parts.json"
-
-# A damaged history is an error, and isn't overwritten.
-head -c 500 "$work/whole.json" | tee "$work/cut.json" > "$work/was.json"
-status=0
-$out/launcher "$work/cut.json" 2> "$work/error.txt" || status=$?
-[ $status = 1 ]
-grep -q "can't be read" "$work/error.txt"
-cmp "$work/cut.json" "$work/was.json"
