@@ -24,3 +24,12 @@ $out/launcher "$work/cut.json" 2> "$work/error.txt" || status=$?
 [ $status = 1 ]
 grep -q "can't be read" "$work/error.txt"
 cmp "$work/cut.json" "$work/was.json"
+
+# So is the history of another 90 builds.
+$out/launcher "$work/paused.json" 20 > /dev/null
+sed 's/"build \([0-9]\)/"real \1/g' "$work/paused.json" | tee "$work/other.json" > "$work/was.json"
+status=0
+$out/launcher "$work/other.json" 2> "$work/error.txt" || status=$?
+[ $status = 1 ]
+grep -q "another archive's history" "$work/error.txt"
+cmp "$work/other.json" "$work/was.json"
