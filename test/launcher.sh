@@ -17,19 +17,35 @@ $out/launcher "$work/parts.json" 20 | grep '^Paused after 20 trials'
 $out/launcher "$work/parts.json" | grep '^Settled'
 cmp "$work/whole.json" "$work/parts.json"
 
-# A damaged history is an error, and isn't overwritten.
-head -c 500 "$work/whole.json" | tee "$work/cut.json" > "$work/was.json"
-status=0
-$out/launcher "$work/cut.json" 2> "$work/error.txt" || status=$?
-[ $status = 1 ]
-grep -q "can't be read" "$work/error.txt"
-cmp "$work/cut.json" "$work/was.json"
+# Usage: expect_refused WORDS < HISTORY. The launcher has to give that error, and change nothing.
+expect_refused() {
+  tee "$work/refused.json" > "$work/was.json"
+  status=0
+  $out/launcher "$work/refused.json" > /dev/null 2> "$work/error.txt" || status=$?
+  if [ $status != 1 ] || ! grep -q "$1" "$work/error.txt"; then
+    echo "wasn't refused with \"$1\"" >&2
+    exit 1
+  fi
+  cmp "$work/refused.json" "$work/was.json"
+}
 
-# So is the history of another 90 builds.
+head -c 500 "$work/whole.json" | expect_refused "can't be read"
+
+# A history is another archive's if its builds differ in any way, wherever that is.
 $out/launcher "$work/paused.json" 20 > /dev/null
-sed 's/"build \([0-9]\)/"real \1/g' "$work/paused.json" | tee "$work/other.json" > "$work/was.json"
-status=0
-$out/launcher "$work/other.json" 2> "$work/error.txt" || status=$?
-[ $status = 1 ]
-grep -q "another archive's history" "$work/error.txt"
-cmp "$work/other.json" "$work/was.json"
+expect_other_archive() {
+  sed "$1" "$work/paused.json" | expect_refused "another archive's history"
+}
+
+expect_other_archive 's/"build \([0-9]\)/"real \1/g'
+expect_other_archive 's/"2026-/"2027-/g'
+expect_other_archive 's/"2026-04-/"2026-05-/g'
+expect_other_archive 's/],"rarity"/,{"name":"build 90","date":"2026-04-07"}&/'
+expect_other_archive 's/{"name":"build 0","date":"2026-01-01"},//'
+for build in $(seq 0 89); do
+  expect_other_archive "s/\"build $build\"/\"other\"/"
+done
+for build in $(seq 0 88); do
+  # This gives a build the date of the next one.
+  expect_other_archive "s/\(\"build $build\",\"date\":\)[^}]*\(},[^,]*,\"date\":\)\([^}]*\)/\1\3\2\3/"
+done
