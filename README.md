@@ -65,6 +65,8 @@ A bad argument or an unreadable history throws `nightly::Error`, and changes not
 - **Record only the crash that you're chasing.** One crash is taken as proof that a build has the fault.
 - **Record the clean runs too,** or the crash looks more frequent than it is, and builds are cleared
   too soon. The same happens if the crash is about as rare as `rarity` allows for, or rarer.
+- **After resuming, check that `builds()` equals your own list.** Trials and quotes go by position,
+  so if your archive has dropped an old nightly since, each would be taken for another build's.
 
 With ten years of nightlies, a suggestion takes about 3 ms. With 100,000 builds and a million trials,
 it takes 0.2 s, in a process of about 110 MB.

@@ -13,12 +13,17 @@
 
 constexpr double wanted_confidence = 0.95;
 
-static nightly::Search open_search(const std::string &path, const Archive &archive) {
-  if (!std::filesystem::exists(path)) return nightly::Search(nightlies(archive.size));
+static nightly::Search open_search(const std::string &path,
+                                   const std::vector<nightly::Build> &builds) {
+  if (!std::filesystem::exists(path)) return nightly::Search(builds);
 
   std::ifstream file(path, std::ios::binary);
   if (!file) throw std::runtime_error("can't read " + path);
-  return nightly::Search::resume({std::istreambuf_iterator<char>(file), {}});
+  nightly::Search search = nightly::Search::resume({std::istreambuf_iterator<char>(file), {}});
+
+  // Trials name builds by position, so they only make sense for the very same list.
+  if (search.builds() != builds) throw std::runtime_error("that's another archive's history");
+  return search;
 }
 
 // The rename means that a launcher that's killed here leaves the last history whole.
@@ -54,11 +59,8 @@ static void print_report(const nightly::Search &search) {
 static void hunt(const std::string &path, size_t max_trials) {
   // The fault came in with build 58, which won't start, and crashes one run in four.
   Archive archive{90, 58, 0.25, {20, 44, 58}};
-  nightly::Search search = open_search(path, archive);
-  std::vector<nightly::Build> builds = search.builds();
-  if (int64_t(builds.size()) != archive.size) {
-    throw std::runtime_error("that's another archive's history");
-  }
+  std::vector<nightly::Build> builds = nightlies(archive.size);
+  nightly::Search search = open_search(path, builds);
   for (nightly::Trial trial : search.history()) archive.downloaded.insert(trial.build);
 
   for (size_t done = 0; done < max_trials && !search.report(wanted_confidence).is_settled; done++) {

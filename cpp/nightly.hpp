@@ -30,6 +30,11 @@ struct Build {
   Date date;
 };
 
+inline bool operator==(const Build &a, const Build &b) {
+  return a.name == b.name && a.date.year == b.date.year && a.date.month == b.date.month &&
+         a.date.day == b.date.day;
+}
+
 enum class Outcome : nightly_Outcome {
   crash = nightly_Outcome_crash,
   clean = nightly_Outcome_clean,

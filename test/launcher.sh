@@ -47,5 +47,6 @@ for build in $(seq 0 89); do
 done
 for build in $(seq 0 88); do
   # This gives a build the date of the next one.
-  expect_other_archive "s/\(\"build $build\",\"date\":\)[^}]*\(},[^,]*,\"date\":\)\([^}]*\)/\1\3\2\3/"
+  dates="\(\"build $build\",\"date\":\)[^}]*\(},[^,]*,\"date\":\)\([^}]*\)"
+  expect_other_archive "s/$dates/\1\3\2\3/"
 done
