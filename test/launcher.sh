@@ -50,3 +50,17 @@ for build in $(seq 0 88); do
   dates="\(\"build $build\",\"date\":\)[^}]*\(},[^,]*,\"date\":\)\([^}]*\)"
   expect_other_archive "s/$dates/\1\3\2\3/"
 done
+
+# Trials that are made through a link are saved in the history that it points to.
+$out/launcher "$work/target.json" 20 > /dev/null
+ln -s target.json "$work/link.json"
+$out/launcher "$work/link.json" > /dev/null
+cmp "$work/whole.json" "$work/target.json"
+[ -L "$work/link.json" ]
+
+# A link to a history that's out of reach isn't taken for a new hunt.
+ln -s unplugged/hunt.json "$work/dangling.json"
+status=0
+$out/launcher "$work/dangling.json" > /dev/null 2>&1 || status=$?
+[ $status = 1 ]
+[ -L "$work/dangling.json" ]
