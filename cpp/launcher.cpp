@@ -13,6 +13,11 @@
 
 constexpr double wanted_confidence = 0.95;
 
+// Saving replaces the file, so it would otherwise replace a link and not the history behind it.
+static std::string follow_link(const std::string &path) {
+  return std::filesystem::is_symlink(path) ? std::filesystem::canonical(path).string() : path;
+}
+
 static nightly::Search open_search(const std::string &path,
                                    const std::vector<nightly::Build> &builds) {
   if (!std::filesystem::exists(path)) return nightly::Search(builds);
@@ -95,7 +100,7 @@ int main(int count, char **arguments) {
   }
 
   try {
-    hunt(arguments[1], max_trials);
+    hunt(follow_link(arguments[1]), max_trials);
   } catch (const std::exception &error) {
     std::fprintf(stderr, "launcher: %s\n", error.what());
     return 1;
