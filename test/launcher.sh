@@ -64,3 +64,12 @@ status=0
 $out/launcher "$work/dangling.json" > /dev/null 2>&1 || status=$?
 [ $status = 1 ]
 [ -L "$work/dangling.json" ]
+
+# Two launchers that are started together lose none of each other's trials.
+for _ in $(seq 10); do
+  rm -f "$work/two.json"
+  $out/launcher "$work/two.json" 10 > /dev/null 2>&1 &
+  $out/launcher "$work/two.json" 10 > /dev/null 2>&1 &
+  wait
+  cmp "$work/paused.json" "$work/two.json"
+done
