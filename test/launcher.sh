@@ -73,3 +73,29 @@ for _ in $(seq 10); do
   wait
   cmp "$work/paused.json" "$work/two.json"
 done
+
+# However many run at once, under whatever name, it's as if they had taken turns. Each succeeds,
+# each trial is reported once, and the history has them all.
+ln -s shared.json "$work/alias.json"
+for count in 3 8 24; do
+  rm -f "$work/shared.json" "$work/turns.json" "$work"/said.*
+  $out/launcher "$work/shared.json" 1 > "$work/said.0"
+  for number in $(seq $count); do
+    name=$([ $((number % 2)) = 0 ] && echo shared || echo alias)
+    { $out/launcher "$work/$name.json" 3 2> /dev/null || echo "$number. failed"; } \
+      > "$work/said.$number" &
+  done
+  wait
+
+  $out/launcher "$work/turns.json" $((1 + 3 * count)) | grep '[0-9]\. ' > "$work/turns.txt"
+  cat "$work"/said.* | grep '[0-9]\. ' | sort -n | diff "$work/turns.txt" -
+  cmp "$work/turns.json" "$work/shared.json"
+done
+
+# One that's killed at any point leaves a history that the next can finish.
+for delay in $(seq 0.001 0.001 0.020); do
+  rm -f "$work/killed.json"
+  timeout --foreground -s KILL "$delay" $out/launcher "$work/killed.json" > /dev/null || true
+  timeout 60 $out/launcher "$work/killed.json" > /dev/null
+  cmp "$work/whole.json" "$work/killed.json"
+done
