@@ -44,3 +44,7 @@
   old one's history in it.
 - A history with a field that this version doesn't know is refused, since saving it again would lose
   that field.
+- The launcher resumes only a history whose builds have its own names and dates. It saves where a
+  link points, and refuses a link that leads nowhere.
+- A launcher waits for any other that has the same history. For that it has to be able to write
+  `HISTORY_FILE.lock`, which it leaves behind.

@@ -1,5 +1,8 @@
 // A small launcher, which hunts a crash in a made-up archive. It saves after every trial, so it can
 // be stopped at any time and run again to carry on.
+#include <fcntl.h>
+#include <sys/file.h>
+
 #include <charconv>
 #include <cmath>
 #include <cstdio>
@@ -16,6 +19,18 @@ constexpr double wanted_confidence = 0.95;
 // Saving replaces the file, so it would otherwise replace a link and not the history behind it.
 static std::string follow_link(const std::string &path) {
   return std::filesystem::is_symlink(path) ? std::filesystem::canonical(path).string() : path;
+}
+
+// Each save writes the whole history, so two launchers would erase each other's trials. The lock is
+// on a file that's never replaced, and lasts until this process ends, however it does.
+static void wait_for_turn(const std::string &path) {
+  std::string lock_path = path + ".lock";
+  int lock = open(lock_path.c_str(), O_RDWR | O_CREAT | O_CLOEXEC, 0666);
+  if (lock < 0) throw std::runtime_error("can't write " + lock_path);
+  if (flock(lock, LOCK_EX | LOCK_NB) == 0) return;
+
+  std::fputs("launcher: waiting for another launcher that has this history\n", stderr);
+  if (flock(lock, LOCK_EX) != 0) throw std::runtime_error("can't lock " + lock_path);
 }
 
 static nightly::Search open_search(const std::string &path,
@@ -65,6 +80,7 @@ static void hunt(const std::string &path, size_t max_trials) {
   // The fault came in with build 58, which won't start, and crashes one run in four.
   Archive archive{90, 58, 0.25, {20, 44, 58}};
   std::vector<nightly::Build> builds = nightlies(archive.size);
+  wait_for_turn(path);
   nightly::Search search = open_search(path, builds);
   for (nightly::Trial trial : search.history()) archive.downloaded.insert(trial.build);
 
