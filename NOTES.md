@@ -32,7 +32,7 @@
   0.8 of the last, and all begin equally likely. The reported rate is their mean over every start, so
   it's rough, and never above 95%.
 - A build's latest trial decides whether it's usable. Its earlier runs still count as evidence.
-- If every build is unusable, the range is settled and covers everything.
+- If every build is unusable, the range is settled, and is as wide as the earlier runs leave it.
 - Information is about where the fault began. A fetch is spread over a plan to run that build until
   it crashes, at most 1, 2, 4 or more times, up to `rarity`. Ties go to the shorter plan, and then to
   the older build.
@@ -41,7 +41,7 @@
   largest double.
 - There's still a suggestion once the range is settled, for a caller who wants more confidence.
 - A search's builds are fixed, also when it's resumed. To add some, begin a new search and record the
-  old one's history in it.
+  old one's history in it, at each build's new position.
 - A history with a field that this version doesn't know is refused, since saving it again would lose
   that field.
 - The launcher resumes only a history whose builds have its own names and dates. It saves where a

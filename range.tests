@@ -82,6 +82,19 @@ test "unusable builds stay in the range together, until one of them runs" {
   expect not search.report(0.95).is_settled
 }
 
+test "when every build is unusable, the range is settled at what the earlier runs showed" {
+  var tried = bracketed(), untried = Search.new(nightlies(8))
+  for build in 0..8 {
+    tried.record(build, :unusable)
+    untried.record(build, :unusable)
+  }
+
+  narrow = tried.report(0.95)
+  expect narrow.last_good == 1 and narrow.first_bad == 5 and narrow.is_settled
+  wide = untried.report(0.95)
+  expect wide.last_good is none and wide.first_bad is none and wide.is_settled
+}
+
 test "one clean run doesn't clear a build, even when the dates favor the next" {
   var search = Search.new(builds_on(List.filled(20, 0) + [1000]))
   repeat(edit search, 20, :crash, 50)
