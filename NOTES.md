@@ -3,15 +3,20 @@
 ## Open questions
 - **Must the confidence hold for each fault, or on average over faults?** Today rule 6 holds on
   average, over starts and rates as they're weighed below. It falls well short for a crash that's as
-  rare as `rarity` allows, and for a fault that the dates make unlikely. README.md has the figures.
-  Weighing rarer rates, or trusting the dates less, would narrow that gap. Either would change every
-  answer, and the first would lengthen searches, so both are left for the owner.
+  rare as `rarity` allows, and for a fault that the dates make unlikely. README.md has the figures,
+  of which the worst is 8% for a 95% range. Weighing rarer rates, or trusting the dates less, would
+  narrow that gap, but both lengthen searches, so they're left for the owner. Ignoring the dates
+  takes that 8% to 89%, and seven times the runs to find a fault that did come in during the gap.
 - **Can a build from before the fault crash too?** SPEC.md speaks of one crash, so the library takes
   every reported crash to be that one, and a crash proves that the build has the fault. The launcher
   has to leave out a run that died of something else. One wrong crash report on an old build makes
-  the range wrong, until that trial is taken out of the saved history.
+  the range wrong, until that trial is taken out of the saved history. With a 10% fault among 60
+  nightlies, a 95% range was right in 83% of hunts if one run in 1,000 was wrongly reported as a
+  crash, and in 51% if one in 200 was. Allowing for that would mean that no crash is ever proof.
 - **Does the fault stay, at one rate, once it has begun?** The library assumes so. It doesn't look
-  for a fault that was fixed and came back, or that some testers' machines never show.
+  for a fault that was fixed and came back, or that some testers' machines never show. A 10%
+  fault that lasted for 20 of 60 nightlies was still found in 97% of hunts, but one that lasted for
+  5 in only 54%.
 
 ## Rules that must always hold
 1. One clean run never rules a build out.

@@ -60,7 +60,8 @@ nightly::Report hunt() {
 | `save()`, `Search::resume(text)` | Write and read the builds and every trial, as JSON. |
 | `builds()`, `history()`, `runs()` | Give the builds, the trials in order, and each build's crashes and clean runs. |
 
-A bad argument or an unreadable history throws `nightly::Error`, and changes nothing.
+A bad argument or an unreadable history throws `nightly::Error`, and changes nothing. Running out of
+memory throws one too, with the message "Memory".
 
 - **Record only the crash that you're chasing.** One crash is taken as proof that a build has the fault.
 - **Record the clean runs too,** or the crash looks more frequent than it is, and builds are cleared
@@ -76,16 +77,21 @@ it takes 0.2 s, in a process of about 110 MB.
 The confidence is right on average, over faults of every rate down to one in `rarity` that are more
 likely to begin after a longer gap between builds. For one particular fault it can be too high:
 
-| The fault, equally likely to be in any build | `rarity` | A 95% range was right in |
+| The fault, in a random build unless one is named | `rarity` | A 95% range was right in |
 |-|-|-|
-| Crashes 2%, 10%, 50% or 100% of runs, among 60 nightlies | 200 | at least 96% of 2,000 hunts each |
+| Crashes 2%, 10%, 50% or 100% of runs, among 60 nightlies | 200 | at least 95% of 2,000 hunts each |
 | Crashes one run in 200, among 8 nightlies | 200 | **78%** of 2,000 hunts |
 | The same | 800 | 96% of 1,000 hunts |
-| Crashes 2% of runs, among 20 nightlies with a year's gap | 200 | **about 60%** of 200 hunts |
+| Crashes 2% of runs, among 20 nightlies with a year's gap | 200 | **58%** of 2,000 hunts |
+| Crashes 2% of runs, and is in the second of 30 nightlies | 200 | **89%** of 1,000 hunts |
+| The same, with a year's gap just after that build | 200 | **8%** of 1,000 hunts |
 
-So set `rarity` to about four times the runs that you expect between crashes. If a long gap in the
-dates doesn't mean more changes, give the builds evenly spaced dates. A low confidence, such as 50%,
-overstates the case for a rare crash even with that much room.
+So set `rarity` to about four times the runs that you expect between crashes. A low confidence, such
+as 50%, overstates the case for a rare crash even with that much room.
+
+A very long gap can settle the range almost by itself, and a larger `rarity` barely helps with that.
+If the gap doesn't mean more changes, give the builds evenly spaced dates, at any spacing. Otherwise
+ask for 99.9%, which was right in 999 of 1,000 hunts for the last row, and took 12 times the runs.
 
 ## What's proved
 
@@ -93,7 +99,8 @@ These are about the Stet library, and hold for every call that returns.
 
 - **One clean run never rules a build out.** A build's chance is zero only if an older build has
   crashed. The range leaves out older builds only after two clean runs, of `last_good` or of builds
-  between it and `first_bad`.
+  between it and `first_bad`. A rare crash needs many more than two. How many depends on the sizes
+  of the chances, which are only tested.
 - **An unusable build is no evidence.** Reporting one changes no chance, neither end of the range,
   and neither its confidence nor its crash rate.
 - **The range never separates builds that weren't tested apart.** It ends at the oldest build that
@@ -130,7 +137,9 @@ as it's read.
 - That the confidence is right on average, and neither too high nor too low. That's tested at 50%, 80%,
   95% and 99%, with rarities from 2 to 2,000, among 1 to 300 builds that are daily, monthly, on one
   day, in bursts or split by a gap. The tests also repeat 200 hunts for the table's first, second and
-  last rows, and try its advice on `rarity` with more frequent crashes.
+  fourth rows, and try its advice with more frequent crashes, among daily and monthly builds.
 - That following the suggestions settles the range, for rarities up to 1,000 and ordinary costs.
 - That a malformed history is refused, and that `history()` gives every trial.
-- The C++ wrapper, including several threads that read one search, and the launcher.
+- The C++ wrapper, including several threads that read one search.
+- The launcher, including several that share a history, one that's killed, and a history that's
+  behind a link or is another archive's. It doesn't sync its file, so a power cut may damage that.
