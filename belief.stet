@@ -10,6 +10,9 @@ import ./trials { Runs }
 // The rarest crash that's allowed for, as one in this many runs.
 pub type Rarity = Int where it >= 2
 
+// A *stray* is a crash that has nothing to do with the fault. They come in one of this many runs.
+pub type StrayRarity = Int where 2 <= it <= 1_000_000
+
 // What's believed about one start. If the fault began there, `rate_chances` has the chance of each
 // of the `crash_rates`, and `crash_rate` is their mean.
 pub data Start { chance: F64, rate_chances: List<F64>, crash_rate: F64 }

@@ -5,7 +5,7 @@
 must not panic
 
 import json { Json }
-import ./belief { Rarity, chances_of, weigh }
+import ./belief { Rarity, StrayRarity, chances_of, weigh }
 import ./builds { Build, can_be_searched, find_problem }
 import ./choice { Suggestion, all_plans, best_plan, is_best }
 import ./problems { Problem }
@@ -13,7 +13,12 @@ import ./range { Report, likely_range }
 import ./trials { Outcome, Runs, Trial, all_within, is_usable, runs_by_build, times, usable_builds }
 
 // A search holds only what it was told. Every answer is worked out from that, so none can be stale.
-pub type Search { builds: List<Build>, rarity: Rarity, trials: List<Trial> }
+pub type Search {
+  builds: List<Build>,
+  rarity: Rarity,
+  stray_rarity: StrayRarity?,
+  trials: List<Trial>,
+}
   claim can_be_searched(@builds)
   claim all_within(@trials, @builds.size)
 
@@ -31,11 +36,30 @@ export fn Search.new(builds: [Build], rarity: Int = default_rarity) -> Search fa
     result.builds == builds and result.rarity == rarity and result.trials.is_empty()
   }
 
+  claim if succeeds { result.stray_rarity is none }
+
   if find_problem(builds) is some(problem) { fail problem }
-  Search { builds, rarity: Rarity.of(rarity) else fail :bad_rarity, trials: [] }
+  Search { builds, rarity: Rarity.of(rarity) else fail :bad_rarity, stray_rarity: none, trials: [] }
 }
 
 export fn Search.builds(self) -> [Build] { @builds }
+
+// Returns the number of runs for each stray crash, or none if strays aren't allowed for.
+export fn Search.stray_rarity(self) -> Int? { @stray_rarity }
+
+// Allows for a stray crash in one run in `one_in`, which is from 2 to 1,000,000, of any build. With
+// none, every crash is taken to be the fault's. Either way, it applies to the earlier trials too.
+export fn Search.set_stray_rarity(edit self, one_in: Int?) fails Problem {
+  claim fails == (one_in is some(runs) and not 2 <= runs <= 1_000_000)
+  claim @stray_rarity() == if succeeds { one_in } else { (old self).stray_rarity() }
+  claim @builds == old @builds and @rarity == old @rarity and @trials == old @trials
+
+  @stray_rarity = if one_in is some(runs) {
+    StrayRarity.of(runs) else fail :bad_stray_rarity
+  } else {
+    none
+  }
+}
 
 // Returns every trial, in the order that they were recorded.
 export fn Search.history(self) -> [Trial] { @trials }
@@ -43,7 +67,7 @@ export fn Search.history(self) -> [Trial] { @trials }
 // Records a trial of any build, whether or not it was the one suggested.
 export fn Search.record(edit self, build: Int, outcome: Outcome) fails Problem {
   claim succeeds == (0 <= build < @builds.size)
-  claim @builds == old @builds and @rarity == old @rarity
+  claim @builds == old @builds and @rarity == old @rarity and @stray_rarity == old @stray_rarity
   claim @trials == if succeeds { old @trials + [Trial { build, outcome }] } else { old @trials }
 
   if not 0 <= build < @builds.size { fail :no_such_build(build) }
@@ -170,17 +194,27 @@ export fn Search.next_trial(self, fetch_minutes: [F64], run_minutes: F64) -> Sug
   best_plan(plans, usable_builds(@trials, @builds.size))?.suggestion
 }
 
-data History is Json { builds: List<Build>, rarity: Rarity, trials: List<Trial> }
-
-spec fn Search.as_history(self) -> History {
-  History { builds: @builds, rarity: @rarity, trials: @trials }
+data History is Json {
+  builds: List<Build>,
+  rarity: Rarity,
+  stray_rarity: StrayRarity?,
+  trials: List<Trial>,
 }
 
-// Returns the builds and every trial as JSON, for the caller to store and give to `resume`.
+spec fn Search.as_history(self) -> History {
+  History { builds: @builds, rarity: @rarity, stray_rarity: @stray_rarity, trials: @trials }
+}
+
+// Returns the builds, the settings and every trial as JSON, for the caller to give to `resume`.
 export fn Search.save(self) -> Text {
   claim json.spells(result, @as_history())
 
-  json.encode(History { builds: @builds, rarity: @rarity, trials: @trials })
+  json.encode(History {
+    builds: @builds,
+    rarity: @rarity,
+    stray_rarity: @stray_rarity,
+    trials: @trials,
+  })
 }
 
 // Carries on with a search that was saved. It keeps the builds that it was begun with.
@@ -191,5 +225,10 @@ export fn Search.resume(saved: [u8]) -> Search fails Problem {
     fail :no_such_build(trial.build)
   }
 
-  Search { builds: history.builds, rarity: history.rarity, trials: history.trials }
+  Search {
+    builds: history.builds,
+    rarity: history.rarity,
+    stray_rarity: history.stray_rarity,
+    trials: history.trials,
+  }
 }

@@ -44,6 +44,29 @@ test "a trial of a build that isn't there is refused" {
   expect search.history().is_empty()
 }
 
+test "strays can be allowed for, changed and turned off, and no trial is altered" (case: Case) {
+  var search = case.search()
+  for one_in in [2, 1_000_000, 100] {
+    search.set_stray_rarity(one_in)
+    expect search.stray_rarity() == one_in and search.history() == case.search().history()
+  }
+
+  search.set_stray_rarity(none)
+  expect search == case.search()
+}
+
+test "a new search doesn't allow for strays" {
+  expect Search.new(nightlies(2)).stray_rarity() is none
+}
+
+test "strays that are too common or too rare are refused, and the setting stays" {
+  var search = Search.new(nightlies(10))
+  was: Int? = each(none, 100)
+  search.set_stray_rarity(was)
+  expect search.set_stray_rarity(each(1, 1_000_001, -5, 0, Int.min_value())) fails :bad_stray_rarity
+  expect search.stray_rarity() == was
+}
+
 // Generated cases have at most 8 builds and 40 trials.
 test "a long search among many builds keeps every trial, and agrees with the model" {
   var rng = random.new(each(1, 2, 3))
@@ -80,11 +103,31 @@ test "a saved history is read, and written back the same" {
   search = Search.resume(saved_history)
   expect search.runs() == [Runs { clean: 1 }, Runs { crashes: 1 }]
   expect search.report(0.95).is_settled
+  expect search.stray_rarity() is none
   expect search.save() == saved_history
 }
 
-test "a resumed search is the one that was saved" (case: Case) {
-  expect Search.resume(case.search().save()) == case.search()
+fn saved_with_strays(one_in: Str) -> Text {
+  saved_history.replace(`"trials"`, `"stray_rarity":` + one_in + `,"trials"`)
+}
+
+test "a history that allows for strays is read, and written back the same" {
+  one_in = each(2, 100, 1_000_000)
+  var search = Search.resume(saved_with_strays("{one_in}"))
+  expect search.stray_rarity() == one_in and search.save() == saved_with_strays("{one_in}")
+
+  search.set_stray_rarity(none)
+  expect search.save() == saved_history
+}
+
+test "a history whose strays are too common or too rare is refused" {
+  saved = saved_with_strays(each("1", "1000001", "-5", "0", "2.5"))
+  expect Search.resume(saved) fails :unreadable_history(_)
+}
+
+test "a resumed search is the one that was saved" (case: Case, one_in: StrayRarity) {
+  search = case.search(each(none, one_in))
+  expect Search.resume(search.save()) == search
 }
 
 test "any name and date survive saving" (build: Build) {

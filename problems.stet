@@ -12,6 +12,7 @@ pub type Problem =
   | bad_quote(Size)
   | bad_run_time
   | unreadable_history(Text)
+  | bad_stray_rarity
 
 export fn Problem.message(self) -> Text {
   match self {
@@ -25,5 +26,6 @@ export fn Problem.message(self) -> Text {
     :bad_quote(build) => "the minutes to fetch build {build} must be finite, and 0 or more"
     :bad_run_time => "the minutes for a run must be finite, and above 0"
     :unreadable_history(reason) => "the saved history can't be read: {reason}"
+    :bad_stray_rarity => "strays must come in one run in 2 to 1,000,000"
   }
 }

@@ -1,7 +1,7 @@
 // Builds and searches for the tests to start from.
 
 import time { Date }
-import ./belief { Rarity }
+import ./belief { Rarity, StrayRarity }
 import ./builds { Build }
 import ./model { Model }
 import ./nightly { Search }
@@ -37,8 +37,9 @@ pub fn Case.days(self) -> List<Int> {
 
 pub fn Case.build(self, pick: u8) -> Int { Int(pick) % (@gaps.size + 1) }
 
-pub fn Case.search(self) -> Search {
+pub fn Case.search(self, stray_rarity: StrayRarity? = none) -> Search {
   var search = Search.new(builds_on(@days()), @rarity)
+  search.set_stray_rarity(stray_rarity)
   for trial in @trials { search.record(@build(trial.pick), trial.outcome) }
   search
 }

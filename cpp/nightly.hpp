@@ -89,7 +89,8 @@ inline std::string into_string(nightly_Text text) {
 
 }  // namespace detail
 
-// A search can be moved but not copied. Nothing else may use it while `record` runs.
+// A search can be moved but not copied. Nothing else may use it while `record` or
+// `set_stray_rarity` runs.
 class Search {
  public:
   explicit Search(const std::vector<Build> &builds, int64_t rarity = nightly_default_rarity) {
@@ -120,6 +121,20 @@ class Search {
       builds.push_back({{build.name.data, build.name.size}, build.date});
     }
     return builds;
+  }
+
+  std::optional<int64_t> stray_rarity() const {
+    return detail::to_optional(nightly_Search_stray_rarity(handle()));
+  }
+
+  // Allows for a stray crash in one run in `one_in`, or with std::nullopt for none.
+  void set_stray_rarity(std::optional<int64_t> one_in) {
+    nightly_IntOrNone setting{};
+    setting.is_some = one_in.has_value();
+    setting.value = one_in.value_or(0);
+    auto result = detail::call<nightly_NothingOrProblem>(nightly_try_Search_set_stray_rarity,
+                                                         handle(), setting);
+    if (result.kind == nightly_NothingOrProblem_failed) detail::refuse(result.failed);
   }
 
   std::vector<Trial> history() const {

@@ -88,6 +88,19 @@ static void a_saved_search_resumes() {
   EXPECT_REFUSED(Search::resume(""), "can't be read");
 }
 
+static void the_stray_rarity_is_kept() {
+  Search search(nightlies(3));
+  EXPECT(!search.stray_rarity());
+  search.set_stray_rarity(100);
+  for (int64_t bad : {1L, 1000001L, -5L, 0L, (1L << 32) + 50}) {
+    EXPECT_REFUSED(search.set_stray_rarity(bad), "strays must come in");
+  }
+  EXPECT(search.stray_rarity() == 100 && Search::resume(search.save()).stray_rarity() == 100);
+
+  search.set_stray_rarity(std::nullopt);
+  EXPECT(!search.stray_rarity());
+}
+
 static void extreme_costs_give_the_usual_trial() {
   Search search(nightlies(4));
   EXPECT(search.next_trial({0, 0, 0, 0}, 1).value().build == 1);
@@ -182,6 +195,7 @@ int main() {
   an_unusable_build_stays_in_the_range();
   quotes_steer_the_next_trial();
   a_saved_search_resumes();
+  the_stray_rarity_is_kept();
   extreme_costs_give_the_usual_trial();
   every_argument_reaches_the_library_whole();
   a_report_can_name_build_0();
