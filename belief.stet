@@ -2,7 +2,8 @@
 //
 // A *start* is the position of the first build that has the fault. With n builds there are n + 1
 // of them: 0 also covers a fault that's older than every build, and n means that no build has it.
-// Builds before the start never crash, and the rest all crash at one unknown rate.
+// The fault crashes the builds from the start on, all at one unknown rate. Nothing else crashes any
+// build, unless strays are allowed for.
 
 import ./builds { Build }
 import ./trials { Runs }
@@ -18,7 +19,7 @@ pub type StrayRarity = Int where 2 <= it <= 1_000_000
 pub data Start { chance: F64, rate_chances: List<F64>, crash_rate: F64 }
 
 // Returns the position of the oldest build that has crashed, or the number of builds if none has.
-// That's the last start that's still possible.
+// Without strays, that's the last start that's still possible.
 pub fn last_start(runs: [Runs]) -> Size {
   claim result <= runs.size
   claim every build in 0..result { runs[build].crashes == 0 }
@@ -28,22 +29,31 @@ pub fn last_start(runs: [Runs]) -> Size {
 }
 
 // Returns what's believed about each start, given each build's runs.
-pub fn weigh(builds: [Build], runs: [Runs], rarity: Rarity) -> List<Start> {
+pub fn weigh(
+  builds: [Build],
+  runs: [Runs],
+  rarity: Rarity,
+  stray_rarity: StrayRarity?,
+) -> List<Start> {
   proved require runs.size == builds.size >= 1
 
   claim result.size == builds.size + 1
   claim every start in result { start.rate_chances.size == crash_rates(rarity).size }
   claim every at, start in result {
-    if at <= last_start(runs) { start.chance > 0.0 } else { start.chance == 0.0 }
+    if stray_rarity is not none or at <= last_start(runs) {
+      start.chance > 0.0
+    } else {
+      start.chance == 0.0
+    }
   }
 
-  fits = fit_each_start(runs, crash_rates(rarity))
-  last = last_start(runs)
+  fits = fit_each_start(runs, crash_rates(rarity).map(rate => rate.among_strays(stray_rarity)))
+  last = if stray_rarity is none { last_start(runs) } else { runs.size }
 
-  // The last start has the fewest clean runs to explain, so its fit is the best. Measuring from it
-  // keeps the weights from all underflowing.
+  // Measuring from the best fit keeps the weights from overflowing, or all underflowing.
+  best = fits[..=last].max_by(each_fit => each_fit.log_likelihood) else panic("start 0 is possible")
   weights = List.filled_by(last + 1, at => {
-    prior_weight(builds, at) * (fits[at].log_likelihood - fits[last].log_likelihood).exp()
+    prior_weight(builds, at) * (fits[at].log_likelihood - best.log_likelihood).exp()
   })
 
   total = weights.sum()
@@ -88,6 +98,14 @@ pub const highest_rate = 0.95
 const rate_step = 0.8
 
 pub data Rate { value: F64, log_of_crash: F64, log_of_clean: F64 }
+
+// With strays, each run of a faulty build is weighed against the same run of a good one, so the
+// builds before a start still drop out of its fit. If strays have the chance s, a crash is
+// (s + rate * (1 - s)) / s times as likely with the fault, and a clean run is still 1 - rate times.
+fn Rate.among_strays(self, stray_rarity: StrayRarity?) -> Rate {
+  one_in = stray_rarity else return self
+  Rate { ..self, log_of_crash: (@value * F64(one_in - 1)).log1p() }
+}
 
 // Returns the rates that are weighed, which all begin equally likely. Each is a fixed fraction of
 // the last. Evenly spaced ones would favor frequent crashes, and a search for a rare one would then

@@ -1,9 +1,13 @@
 import ./nightly { Search }
-import ./samples { Case, Trials, builds_on, nightlies, repeat }
+import ./samples { Case, Trials, builds_on, nightlies, repeat, with_strays }
 
-test "the chances are those of a plain table of starts and rates" (case: Case) {
-  model = case.model()
-  for start, chance in case.search().chances() {
+test "the chances are those of a plain table of starts and rates" (
+  case: Case,
+  one_in: StrayRarity,
+) {
+  strays: StrayRarity? = each(none, one_in)
+  model = case.model(strays)
+  for start, chance in case.search(strays).chances() {
     expected = model.chance_within(start, start)
     expect (chance - expected).abs() <= expected * 1e-9
   }
@@ -40,8 +44,12 @@ test "whatever the dates, the oldest build doesn't begin as the least suspect" (
   expect count == 1 or chances[1..count].any(chance => chance <= chances[0])
 }
 
-test "a clean run counts against a build by at most 20 to 1" (case: Case, pick: u8) {
-  var search = case.search()
+test "a clean run counts against a build by at most 20 to 1" (
+  case: Case,
+  pick: u8,
+  one_in: StrayRarity,
+) {
+  var search = case.search(each(none, one_in))
   before = search.chances()
   search.record(case.build(pick), :clean)
   for start, chance in search.chances() { expect chance >= before[start] / 20.000001 }
@@ -67,10 +75,11 @@ test "clean runs clear a build only as far as the rarest crash allows" {
   expect low < search.chances()[0] < high
 }
 
-test "an unusable build changes no chance" (case: Case, pick: u8) {
-  var search = case.search()
+test "an unusable build changes no chance" (case: Case, pick: u8, one_in: StrayRarity) {
+  var search = case.search(each(none, one_in))
+  before = search.chances()
   search.record(case.build(pick), :unusable)
-  expect search.chances() == case.search().chances()
+  expect search.chances() == before
 }
 
 test "a build that thousands of clean runs spoke for is blamed as soon as it crashes" {
@@ -81,4 +90,27 @@ test "a build that thousands of clean runs spoke for is blamed as soon as it cra
 
   search.record(0, :crash)
   expect search.chances() == [1.0, 0.0, 0.0, 0.0]
+}
+
+test "one crash may be a stray, so it may still be that no build has the fault" {
+  chances = with_strays(2, [(1, 1, 0)]).chances()
+  expect chances.map(chance => chance.to_fixed(4)) == ["0.4876", "0.4876", "0.0247"]
+}
+
+test "a crash counts against a start by at most the strays' rarity" (
+  case: Case,
+  pick: u8,
+  one_in: StrayRarity,
+) {
+  var search = case.search(one_in)
+  before = search.chances()
+  search.record(case.build(pick), :crash)
+  for start, chance in search.chances() { expect chance >= before[start] / F64(one_in) }
+}
+
+test "with strays, thousands of crashes rule out no start, and overflow no chance" {
+  var search = with_strays(4, [(0, 0, 5000), (1, 5000, 0), (3, 5000, 0)])
+  search.set_stray_rarity(each(2, 100, 1_000_000))
+  tiny = F64.smallest_normal()
+  expect search.chances() == [tiny, 1.0, tiny, tiny, tiny]
 }

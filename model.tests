@@ -3,11 +3,12 @@
 
 import ./trials { Outcome }
 
-pub data Guess { start: Int, rate: F64, chance: F64 }
+pub data Guess { start: Int, rate: F64, stray_rate: F64, chance: F64 }
 pub data Model { guesses: List<Guess> }
 
 // Begins with builds that were made on these days.
-pub fn Model.new(days: [Int], rarity: Int) -> Model {
+pub fn Model.new(days: [Int], rarity: Int, stray_rarity: Int? = none) -> Model {
+  stray_rate = if stray_rarity is some(one_in) { 1.0 / F64(one_in) } else { 0.0 }
   var rates: List<F64> = [0.95]
   while rates[rates.size - 1] * F64(rarity) > 1.0 { rates.push(0.95 * 0.8.powi(rates.size)) }
 
@@ -23,7 +24,7 @@ pub fn Model.new(days: [Int], rarity: Int) -> Model {
     }
 
     for rate in rates {
-      guesses.push(Guess { start, rate, chance: max(weight, 1.0) })
+      guesses.push(Guess { start, rate, stray_rate, chance: max(weight, 1.0) })
     }
   }
 
@@ -36,7 +37,8 @@ fn normalized(guesses: [Guess]) -> Model {
 }
 
 fn Guess.chance_of(self, build: Int, outcome: Outcome) -> F64 {
-  crash = if build >= @start { @rate } else { 0.0 }
+  fault = if build >= @start { @rate } else { 0.0 }
+  crash = fault + @stray_rate - fault * @stray_rate
   match outcome {
     :crash => crash
     :clean => 1.0 - crash

@@ -90,16 +90,18 @@ export fn Search.runs(self) -> List<Runs> {
 export fn Search.chances(self) -> List<F64> {
   claim result.size == @builds.size + 1
 
-  // A start is ruled out if an older build has crashed, and by nothing else.
+  // A start is ruled out if an older build has crashed and that can't be a stray, and by nothing
+  // else.
   claim every start, chance in result {
-    if @trials.any(trial => trial.outcome == :crash and trial.build < start) {
+    if @stray_rarity is none
+        and @trials.any(trial => trial.outcome == :crash and trial.build < start) {
       chance == 0.0
     } else {
       chance > 0.0
     }
   }
 
-  chances_of(weigh(@builds, @runs(), @rarity))
+  chances_of(weigh(@builds, @runs(), @rarity, @stray_rarity))
 }
 
 // Returns the narrowest range of builds in which the fault began, with at least this confidence,
@@ -149,7 +151,7 @@ export fn Search.report(self, confidence: F64) -> Report fails Problem {
   if not 0.0 < confidence < 1.0 { fail :bad_confidence }
   runs = @runs()
   likely_range(
-    weigh(@builds, runs, @rarity),
+    weigh(@builds, runs, @rarity, @stray_rarity),
     runs,
     usable_builds(@trials, @builds.size),
     confidence,
@@ -176,7 +178,12 @@ export fn Search.next_trial(self, fetch_minutes: [F64], run_minutes: F64) -> Sug
 
   // No plan for a usable build beats the suggested one.
   claim if succeeds and result is some(next) {
-    plans = all_plans(weigh(@builds, @runs(), @rarity), @rarity, fetch_minutes, run_minutes)
+    plans = all_plans(
+      weigh(@builds, @runs(), @rarity, @stray_rarity),
+      @rarity,
+      fetch_minutes,
+      run_minutes,
+    )
     any plan in plans {
       identical(plan.suggestion, next)
         and is_best(plan, plans, usable_builds(@trials, @builds.size))
@@ -190,7 +197,8 @@ export fn Search.next_trial(self, fetch_minutes: [F64], run_minutes: F64) -> Sug
 
   if not 0.0 < run_minutes < F64.infinity() { fail :bad_run_time }
 
-  plans = all_plans(weigh(@builds, @runs(), @rarity), @rarity, fetch_minutes, run_minutes)
+  plans =
+    all_plans(weigh(@builds, @runs(), @rarity, @stray_rarity), @rarity, fetch_minutes, run_minutes)
   best_plan(plans, usable_builds(@trials, @builds.size))?.suggestion
 }
 

@@ -22,6 +22,19 @@ pub fn repeat(edit search: Search, build: Int, outcome: Outcome, count: Int) {
   for _ in 0..count { search.record(build, outcome) }
 }
 
+// Returns a search among nightlies that allows for a stray in one run in 100. Each of `runs` is a
+// build, its crashes and its clean runs.
+pub fn with_strays(count: Size, runs: [(Int, Int, Int)]) -> Search {
+  var search = Search.new(nightlies(count))
+  search.set_stray_rarity(100)
+  for (build, crashes, clean) in runs {
+    repeat(edit search, build, :crash, crashes)
+    repeat(edit search, build, :clean, clean)
+  }
+
+  search
+}
+
 // A generated search. It has few builds, so that its trials often name the same one.
 pub data Case { gaps: Gaps, rarity: Rarity, trials: Trials }
 pub data AnyTrial { pick: u8, outcome: Outcome }
@@ -44,8 +57,8 @@ pub fn Case.search(self, stray_rarity: StrayRarity? = none) -> Search {
   search
 }
 
-pub fn Case.model(self) -> Model {
-  var model = Model.new(@days(), @rarity)
+pub fn Case.model(self, stray_rarity: StrayRarity? = none) -> Model {
+  var model = Model.new(@days(), @rarity, stray_rarity)
   for trial in @trials { model = model.after(@build(trial.pick), trial.outcome) }
   model
 }
