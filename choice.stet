@@ -5,7 +5,7 @@
 // compared is plans, each of which runs one build until it crashes or reaches a limit.
 
 import math
-import ./belief { Rarity, Start, crash_rates }
+import ./belief { Rarity, Start, StrayRarity, crash_rates }
 
 // The build to try next. The other fields describe the plan that made it the best, but the caller
 // needn't keep to that, and should ask again after each run.
@@ -73,6 +73,7 @@ spec fn is_in_tie_order(plans: [Plan]) -> Bool {
 pub fn all_plans(
   starts: [Start],
   rarity: Rarity,
+  stray_rarity: StrayRarity?,
   fetch_minutes: [F64],
   run_minutes: F64,
 ) -> List<Plan> {
@@ -87,9 +88,11 @@ pub fn all_plans(
   claim every build in 0..fetch_minutes.size { result[build].is_for(build, 1) }
   claim doubles_up_to(result, fetch_minutes.size, rarity)
 
-  rates = crash_rates(rarity).map(rate => rate.value)
+  // A plan stops at a crash of either kind, so a faulty build's rates take in the strays.
+  stray_rate = if stray_rarity is some(one_in) { 1.0 / F64(one_in) } else { 0.0 }
+  rates = crash_rates(rarity).map(rate => rate.value + (1.0 - rate.value) * stray_rate)
   var max_runs = 1
-  var plans = plans_for(max_runs, starts, rates, fetch_minutes, run_minutes)
+  var plans = plans_for(max_runs, starts, rates, stray_rate, fetch_minutes, run_minutes)
   while max_runs <= rarity / 2 {
     invariant doubles_up_to(plans, fetch_minutes.size, max_runs)
     invariant every at, plan in plans {
@@ -101,7 +104,7 @@ pub fn all_plans(
     }
 
     max_runs *= 2
-    plans.append(plans_for(max_runs, starts, rates, fetch_minutes, run_minutes))
+    plans.append(plans_for(max_runs, starts, rates, stray_rate, fetch_minutes, run_minutes))
   }
 
   plans
@@ -127,6 +130,7 @@ fn plans_for(
   max_runs: Int,
   starts: [Start],
   rates: [F64],
+  stray_rate: F64,
   fetch_minutes: [F64],
   run_minutes: F64,
 ) -> List<Plan> {
@@ -137,24 +141,32 @@ fn plans_for(
   claim every build, plan in result { plan.is_for(build, max_runs) }
 
   // For a faulty build at each rate, the chance of a crash within the limit, and the runs it takes.
-  crash_by_rate = rates.map(rate => -(F64(max_runs) * (-rate).log1p()).expm1())
+  crash_by_rate = rates.map(rate => chance_of_a_crash(rate, max_runs))
   runs_by_rate = List.filled_by(rates.size, at => crash_by_rate[at] / rates[at])
 
+  // The same for a good build, which only a stray can crash.
+  crash_if_good = chance_of_a_crash(stray_rate, max_runs)
+  noise_if_good = entropy(crash_if_good)
+  runs_if_good = if stray_rate > 0.0 { crash_if_good / stray_rate } else { F64(max_runs) }
+
   // A build is faulty under the starts at or before it, so these sums run along with the builds.
-  var faulty_chance = 0.0, crash_chance = 0.0, noise = 0.0, faulty_runs = 0.0
+  var faulty_chance = 0.0, faulty_crash = 0.0, faulty_noise = 0.0, faulty_runs = 0.0
   var plans = List<Plan>()
   for build, fetch in fetch_minutes {
     start = starts[build]
     crash_if_started = math.dot(start.rate_chances, crash_by_rate)
     faulty_chance += start.chance
-    crash_chance += start.chance * crash_if_started
-    noise += start.chance * entropy(crash_if_started)
+    faulty_crash += start.chance * crash_if_started
+    faulty_noise += start.chance * entropy(crash_if_started)
     faulty_runs += start.chance * math.dot(start.rate_chances, runs_by_rate)
 
-    bits = unless_rounding(entropy(crash_chance) - noise, crash_chance, starts.size)
-
     // Rounding can take the difference just below 0.
-    runs = faulty_runs + max(1.0 - faulty_chance, 0.0) * F64(max_runs)
+    good_chance = max(1.0 - faulty_chance, 0.0)
+    crash_chance = faulty_crash + good_chance * crash_if_good
+    noise = faulty_noise + good_chance * noise_if_good
+    runs = faulty_runs + good_chance * runs_if_good
+
+    bits = unless_rounding(entropy(crash_chance) - noise, crash_chance, starts.size)
     minutes = min(fetch + runs * run_minutes, F64.max_value())
     plans.push(Plan {
       suggestion: Suggestion { build, max_runs, bits, minutes },
@@ -164,6 +176,8 @@ fn plans_for(
 
   plans
 }
+
+fn chance_of_a_crash(rate: F64, runs: Int) -> F64 { -(F64(runs) * (-rate).log1p()).expm1() }
 
 // A build with nothing to tell gets about 1e-15 bits from rounding, and would win if it were cheap
 // enough to run. Each start adds a relative error to the chance of a crash, and a tiny absolute one

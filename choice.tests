@@ -1,7 +1,7 @@
 import random
 import ./model { Model }
 import ./nightly { Search }
-import ./samples { Case, Trials, builds_on, nightlies, repeat }
+import ./samples { Case, Trials, builds_on, nightlies, repeat, with_strays }
 
 // The crash is frequent, and began in one of builds 1 to 8.
 fn bracketed() -> Search {
@@ -162,9 +162,11 @@ test "costs of any size get the model's best plan, with finite figures" (
   case: Case,
   costs: [AnyCost; 8],
   run: AnyCost,
+  one_in: StrayRarity,
 ) {
-  search = case.search()
-  model = case.model()
+  strays: StrayRarity? = each(none, one_in)
+  search = case.search(strays)
+  model = case.model(strays)
   fetch_minutes = List.filled_by(search.builds().size, build => costs[build].minutes())
   run_minutes = max(run.minutes(), 5e-324)
   next = search.next_trial(fetch_minutes, run_minutes) else return
@@ -194,9 +196,15 @@ fn run_limits(rarity: Int) -> List<Int> {
   List.filled_by(63, power => 1 << power).filter(limit => limit <= rarity)
 }
 
-test "by the model, no usable build teaches more per minute" (case: Case, costs: [u8; 8], run: u8) {
-  search = case.search()
-  model = case.model()
+test "by the model, no usable build teaches more per minute" (
+  case: Case,
+  costs: [u8; 8],
+  run: u8,
+  one_in: StrayRarity,
+) {
+  strays: StrayRarity? = each(none, one_in)
+  search = case.search(strays)
+  model = case.model(strays)
   fetch_minutes = List.filled_by(search.builds().size, build => F64(costs[build]))
   run_minutes = F64(run) + 0.5
   usable = usable_in(search)
@@ -214,6 +222,28 @@ test "by the model, no usable build teaches more per minute" (case: Case, costs:
       expect model.expected_bits(build, max_runs) / minutes <= next.bits / next.minutes + 1e-9
     }
   }
+}
+
+test "a build whose one crash may be a stray is run again" {
+  var search = with_strays(10, [(1, 1, 0), (9, 10, 30)])
+  fetch_minutes = List.filled_by(10, build => if build is 1 | 9 { 0.0 } else { 8.0 })
+  next = search.next_trial(fetch_minutes, 1.0) else panic("every build is usable")
+  expect next.build == 1 and next.max_runs == 8
+  expect next.bits.to_fixed(4) == "0.2849" and next.minutes.to_fixed(3) == "4.163"
+
+  search.set_stray_rarity(none)
+  trusting = search.next_trial(fetch_minutes, 1.0) else panic("every build is usable")
+  expect trusting.build == 0 and trusting.max_runs == 8
+}
+
+test "with strays, a build that's surely good or surely bad is passed over, however cheap" {
+  count = each(3, 9, 1000)
+  var search = with_strays(count, [(0, 0, 500), (count - 1, 500, 0)])
+  search.set_stray_rarity(each(2, 100, 1_000_000))
+
+  fetch_minutes = [0.0] + List.filled(count - 2, 5.0) + [0.0]
+  next = search.next_trial(fetch_minutes, each(1e-18, 1e-310)) else panic("every build is usable")
+  expect 0 < next.build < count - 1
 }
 
 test "a plan can be as long as a very rare crash takes" {

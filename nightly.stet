@@ -178,12 +178,8 @@ export fn Search.next_trial(self, fetch_minutes: [F64], run_minutes: F64) -> Sug
 
   // No plan for a usable build beats the suggested one.
   claim if succeeds and result is some(next) {
-    plans = all_plans(
-      weigh(@builds, @runs(), @rarity, @stray_rarity),
-      @rarity,
-      fetch_minutes,
-      run_minutes,
-    )
+    starts = weigh(@builds, @runs(), @rarity, @stray_rarity)
+    plans = all_plans(starts, @rarity, @stray_rarity, fetch_minutes, run_minutes)
     any plan in plans {
       identical(plan.suggestion, next)
         and is_best(plan, plans, usable_builds(@trials, @builds.size))
@@ -197,8 +193,8 @@ export fn Search.next_trial(self, fetch_minutes: [F64], run_minutes: F64) -> Sug
 
   if not 0.0 < run_minutes < F64.infinity() { fail :bad_run_time }
 
-  plans =
-    all_plans(weigh(@builds, @runs(), @rarity, @stray_rarity), @rarity, fetch_minutes, run_minutes)
+  starts = weigh(@builds, @runs(), @rarity, @stray_rarity)
+  plans = all_plans(starts, @rarity, @stray_rarity, fetch_minutes, run_minutes)
   best_plan(plans, usable_builds(@trials, @builds.size))?.suggestion
 }
 
