@@ -9,7 +9,8 @@ import ./belief { Rarity, StrayRarity, chances_of, weigh }
 import ./builds { Build, can_be_searched, find_problem }
 import ./choice { Suggestion, all_plans, best_plan, is_best }
 import ./problems { Problem }
-import ./range { Report, likely_range }
+import ./range { Report, range_to_first_crash, report_on }
+import ./stray_range { is_best_range, range_among_strays }
 import ./trials { Outcome, Runs, Trial, all_within, is_usable, runs_by_build, times, usable_builds }
 
 // A search holds only what it was told. Every answer is worked out from that, so none can be stale.
@@ -109,16 +110,30 @@ export fn Search.chances(self) -> List<F64> {
 export fn Search.report(self, confidence: F64) -> Report fails Problem {
   claim succeeds == (0.0 < confidence < 1.0)
   claim if succeeds { result.confidence >= confidence }
-  claim if succeeds { result.is_narrowest(@chances(), @runs(), confidence) }
+  claim if succeeds {
+    range = result.range(@builds.size)
+    if @stray_rarity is none {
+      range.is_narrowest(@chances(), @runs(), confidence)
+    } else {
+      is_best_range(range, @chances(), @runs(), confidence)
+    }
+  }
 
-  // The range ends at the oldest build that has crashed, and begins after one that ran clean.
+  // The range ends at a build that has crashed, and begins after one that ran clean.
   claim if succeeds and result.first_bad is some(bad) { times(@trials, bad, :crash) >= 1 }
   claim if succeeds and result.last_good is some(good) { times(@trials, good, :clean) >= 1 }
-  claim if succeeds {
+
+  // Without strays, it ends at the oldest crash. With them, one crash alone blames no build.
+  claim if succeeds and @stray_rarity is none {
     every build in 0..(result.first_bad else @builds.size) { times(@trials, build, :crash) == 0 }
   }
 
-  // There's a crash rate as soon as there has been a crash.
+  claim if succeeds and @stray_rarity is not none and result.first_bad is some(bad) {
+    times(@trials, bad, :crash) >= 2
+      or any older in (result.last_good else -1) + 1..bad { times(@trials, older, :crash) >= 1 }
+  }
+
+  // There's a crash rate exactly when there's a first bad build.
   claim if succeeds { (result.crash_rate is none) == (result.first_bad is none) }
   claim if succeeds and result.crash_rate is some(rate) { not rate > 0.95 }
 
@@ -139,7 +154,7 @@ export fn Search.report(self, confidence: F64) -> Report fails Problem {
     }
   }
 
-  // No build is cleared by one clean run, or in spite of a crash.
+  // No build is cleared by one clean run, or if it's as new as the first bad one.
   claim if succeeds and result.last_good is some(good) {
     good < (result.first_bad else @builds.size)
       and (times(@trials, good, :clean) >= 2
@@ -150,12 +165,14 @@ export fn Search.report(self, confidence: F64) -> Report fails Problem {
 
   if not 0.0 < confidence < 1.0 { fail :bad_confidence }
   runs = @runs()
-  likely_range(
-    weigh(@builds, runs, @rarity, @stray_rarity),
-    runs,
-    usable_builds(@trials, @builds.size),
-    confidence,
-  )
+  starts = weigh(@builds, runs, @rarity, @stray_rarity)
+  range = if @stray_rarity is none {
+    range_to_first_crash(chances_of(starts), runs, confidence)
+  } else {
+    range_among_strays(chances_of(starts), runs, confidence)
+  }
+
+  report_on(range, starts, usable_builds(@trials, @builds.size))
 }
 
 // Suggests the trial with the most expected information per minute, or none if no build is usable.

@@ -49,9 +49,9 @@ struct Trial {
 // The fault began after `last_good`, and no later than `first_bad`.
 struct Report {
   std::optional<int64_t> last_good;  // Without one, the fault may be older than every build.
-  std::optional<int64_t> first_bad;  // Without one, nothing has crashed.
+  std::optional<int64_t> first_bad;  // Without one, it may be that no build has the fault.
   double confidence;
-  std::optional<double> crash_rate;
+  std::optional<double> crash_rate;  // The fault's own, if there's a `first_bad`.
   bool is_settled;  // No usable build is left between the two ends.
 };
 

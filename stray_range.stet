@@ -1,0 +1,131 @@
+// Finds the range when any crash may be a stray, so that both of its ends are uncertain.
+
+import ./range { Range, chance_before }
+import ./trials { Runs }
+
+// Returns the range with the fewest starts that has the wanted confidence, and runs to back it up.
+pub fn range_among_strays(chances: [F64], runs: [Runs], wanted: F64) -> Range {
+  proved require chances.size == runs.size + 1, wanted <= 1.0
+  proved require every chance in chances { chance > 0.0 }
+
+  claim is_best_range(result, chances, runs, wanted)
+
+  evidence = Evidence {
+    before: chances_before(chances),
+    after: chances_after(chances),
+    past_clean: past_newest(runs.map(build => build.clean > 0)),
+    past_crash: past_newest(runs.map(build => build.crashes > 0)),
+  }
+
+  // The older ranges come first, and so keep a tie.
+  var best = Range { first: 0, last: runs.size, confidence: 1.0 }
+  for last in 0..chances.size {
+    range = narrowest_ending_at(last, evidence, runs, wanted) else continue
+    saved_starts = (best.last - best.first) - (range.last - range.first)
+    if saved_starts > 0 or (saved_starts == 0 and range.confidence > best.confidence) {
+      best = range
+    }
+  }
+
+  best
+}
+
+// What lies to either side of each start, so that no range has to be added up by itself.
+data Evidence {
+  // The total chance of the older starts, and of the newer ones.
+  before: List<F64>,
+  after: List<F64>,
+  // The start just past the newest older build that ran clean, or that crashed. It's 0 if none did.
+  past_clean: List<Size>,
+  past_crash: List<Size>,
+}
+
+fn narrowest_ending_at(last: Size, evidence: Evidence, runs: [Runs], wanted: F64) -> Range? {
+  has_first_bad = last < runs.size
+  if has_first_bad and runs[last].crashes == 0 { return none }
+
+  // The range has to begin below this limit, to hold enough of the chances and a second crash.
+  after = evidence.after[last]
+  var limit =
+    evidence.before[..=last].partition_point(before => confidence(before, after) >= wanted)
+  if has_first_bad and runs[last].crashes == 1 { limit = min(limit, evidence.past_crash[last]) }
+  if limit == 0 { return none }
+
+  // It begins after a clean run, and after an older one if that would be its only one.
+  var first = evidence.past_clean[limit - 1]
+  if first > 0 and runs[first - 1].clean == 1 and first == evidence.past_clean[last] {
+    first = evidence.past_clean[first - 1]
+  }
+
+  Range { first, last, confidence: confidence(evidence.before[first], after) }
+}
+
+// Going by what's left out gives the whole range exactly 1, and keeps the digits of a high one.
+fn confidence(before: F64, after: F64) -> F64 { 1.0 - (before + after) }
+
+fn chances_before(chances: [F64]) -> List<F64> {
+  var totals = List.filled(chances.size, 0.0)
+  for start in 1..chances.size { totals[start] = totals[start - 1] + chances[start - 1] }
+
+  totals
+}
+
+fn chances_after(chances: [F64]) -> List<F64> {
+  var totals = List.filled(chances.size, 0.0)
+  for start in reverse 1..chances.size { totals[start - 1] = totals[start] + chances[start] }
+
+  totals
+}
+
+// Returns, for each start, the one just past the newest older build that's marked, or else 0.
+fn past_newest(is_marked: [Bool]) -> List<Size> {
+  var starts = List<Size>.filled(is_marked.size + 1, 0)
+  for build, marked in is_marked {
+    starts[build + 1] = if marked { build + 1 } else { starts[build] }
+  }
+
+  starts
+}
+
+// The range qualifies, and has the confidence of its starts. No other that qualifies beats it.
+pub spec fn is_best_range(range: Range, chances: [F64], runs: [Runs], wanted: F64) -> Bool {
+  qualifies(range.first, range.last, chances, runs, wanted)
+    and range.confidence == chance_within(chances, range.first, range.last)
+    and every last in 0..chances.size {
+      every first in 0..=last {
+        not (qualifies(first, last, chances, runs, wanted) and beats(first, last, chances, range))
+      }
+    }
+}
+
+spec fn qualifies(first: Int, last: Int, chances: [F64], runs: [Runs], wanted: F64) -> Bool {
+  is_backed_up(first, last, runs) and chance_within(chances, first, last) >= wanted
+}
+
+// Each end is missing, or has a run of its kind, and a second of its own or from between the ends.
+spec fn is_backed_up(first: Int, last: Int, runs: [Runs]) -> Bool {
+  0 <= first <= last <= runs.size
+    and (first == 0
+      or runs[first - 1].clean >= 2
+      or (runs[first - 1].clean == 1 and any build in first..last { runs[build].clean >= 1 }))
+    and (last == runs.size
+      or runs[last].crashes >= 2
+      or (runs[last].crashes == 1 and any build in first..last { runs[build].crashes >= 1 }))
+}
+
+// Fewer starts win, then the greater confidence, and then the older range.
+spec fn beats(first: Int, last: Int, chances: [F64], other: Range) -> Bool {
+  chance = chance_within(chances, first, last)
+  last - first < other.last - other.first
+    or (last - first == other.last - other.first
+      and (chance > other.confidence or (chance == other.confidence and first < other.first)))
+}
+
+spec fn chance_within(chances: [F64], first: Int, last: Int) -> F64 {
+  1.0 - (chance_before(chances, first) + chance_after(chances, last))
+}
+
+spec fn chance_after(chances: [F64], start: Int) -> F64 {
+  if not 0 <= start < chances.size - 1 { return 0.0 }
+  chance_after(chances, start + 1) + chances[start + 1]
+}

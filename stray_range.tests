@@ -1,0 +1,131 @@
+import ./belief { StrayRarity }
+import ./nightly { Search }
+import ./range { Report }
+import ./samples { Case, builds_on, repeat, with_strays }
+
+fn ends(report: Report) -> (Int?, Int?) { (report.last_good, report.first_bad) }
+
+test "a crash on a build that's mostly clean is put down as a stray, until the setting is off" {
+  var search = with_strays(10, [(1, 1, 29), (4, 0, 30), (5, 10, 30), (9, 10, 30)])
+  search.set_stray_rarity(none)
+  trusting = search.report(0.95)
+  expect ends(trusting) == (none, 1)
+
+  search.set_stray_rarity(100)
+  report = search.report(0.95)
+  expect ends(report) == (4, 5) and report.is_settled
+  expect report.confidence.to_fixed(4) == "0.9964" and report.crash_rate?.to_fixed(4) == "0.2386"
+
+  resumed = Search.resume(search.save())
+  expect resumed.stray_rarity() == 100 and resumed.history() == search.history()
+  expect resumed.report(0.95) == report
+
+  search.set_stray_rarity(none)
+  expect search.report(0.95) == trusting
+}
+
+test "one crash alone gives no first bad build, however rare strays are" {
+  var search = with_strays(2, [(1, 1, 0)])
+  search.set_stray_rarity(each(100, 1_000_000))
+  expect search.report(0.95) == Report {
+    last_good: none,
+    first_bad: none,
+    confidence: 1.0,
+    crash_rate: none,
+    is_settled: false,
+  }
+}
+
+test "a second crash gives a first bad build" {
+  report = with_strays(2, [(1, 2, 0)]).report(0.95)
+  expect ends(report) == (none, 1) and report.confidence.to_fixed(4) == "0.9995"
+}
+
+test "more confidence can move both ends" {
+  search = with_strays(10, [(3, 0, 30), (4, 2, 8), (5, 10, 30)])
+  loose = search.report(0.95)
+  expect ends(loose) == (3, 4) and loose.confidence.to_fixed(4) == "0.9736" and loose.is_settled
+  strict = search.report(0.999)
+  expect ends(strict) == (none, 5) and not strict.is_settled
+}
+
+test "an unusable build settles the range, and changes nothing else" {
+  var search = with_strays(10, [(1, 1, 29), (4, 0, 15), (6, 10, 30), (9, 10, 30)])
+  report = search.report(0.95)
+  chances = search.chances()
+  expect ends(report) == (4, 6) and report.confidence.to_fixed(4) == "0.9636"
+  expect not report.is_settled
+
+  search.record(5, :unusable)
+  expect search.report(0.95) == Report { ..report, is_settled: true }
+  expect search.chances() == chances
+}
+
+test "crashes that are only as common as strays blame no build" {
+  report = with_strays(10, [(9, 100, 9900)]).report(0.95)
+  expect ends(report) == (9, none) and report.confidence.to_fixed(4) == "0.9998"
+  expect report.crash_rate is none and report.is_settled
+}
+
+test "an end's second run may be on a build between the ends, but not on one outside them" {
+  // The dates put nearly all of the chance on build 22.
+  var search = Search.new(builds_on(List.filled(22, 0) + [100_000, 100_000, 100_000]))
+  search.set_stray_rarity(1_000_000)
+  search.record(21, :clean)
+  search.record(22, :crash)
+  expect ends(search.report(0.9)) == (none, none)
+
+  search.record(20, :clean)
+  search.record(24, :crash)
+  expect ends(search.report(0.9)) == (20, 24)
+
+  search.record(23, :clean)
+  expect ends(search.report(0.9)) == (21, 24)
+
+  search.record(22, :crash)
+  expect ends(search.report(0.9)) == (20, 22)
+}
+
+test "a tie goes to the greater confidence, and then to the older range" {
+  runs = [Runs { crashes: 2, clean: 2 }; 3]
+  expect range_among_strays([0.125, 0.25, 0.5, 0.125], runs, 0.25).first == 2
+  expect range_among_strays([0.125, 0.375, 0.375, 0.125], runs, 0.25).first == 1
+  expect range_among_strays([0.25; 4], runs, 0.5) == Range { first: 0, last: 1, confidence: 0.5 }
+}
+
+// The rule for the ends, by counting trials. -1 and the number of builds stand for missing ones.
+fn has_enough_runs(search: Search, good: Int, bad: Int) -> Bool {
+  clean = search.history().filter(trial => trial.outcome == :clean).map(trial => Int(trial.build))
+  crashed = search.history().filter(trial => trial.outcome == :crash).map(trial => Int(trial.build))
+  (good == -1 or (clean.has(good) and clean.count(build => good <= build < bad) >= 2))
+    and (bad == search.builds().size
+      or (crashed.has(bad) and crashed.count(build => good < build <= bad) >= 2))
+}
+
+test "the report is the model's, and no other range would be better" (
+  case: Case,
+  one_in: StrayRarity,
+  level: u8,
+) {
+  wanted = (F64(level) + 0.5) / 256.0
+  search = case.search(one_in)
+  model = case.model(one_in)
+  count = search.builds().size
+  report = search.report(wanted)
+  (good, bad) = (report.last_good else -1, report.first_bad else count)
+  expect has_enough_runs(search, good, bad) and report.confidence >= wanted
+  expect report.confidence.is_near(model.chance_within(good + 1, bad), 1e-9)
+
+  expect (report.crash_rate is none) == (bad == count)
+  if report.crash_rate is some(rate) { expect rate.is_near(model.mean_rate(), rate * 1e-9) }
+
+  for other_bad in 0..=count {
+    for other_good in -1..other_bad {
+      chance = model.chance_within(other_good + 1, other_bad)
+      if chance < wanted + 1e-9 or not has_enough_runs(search, other_good, other_bad) { continue }
+
+      expect other_bad - other_good >= bad - good
+      expect other_bad - other_good > bad - good or chance <= report.confidence + 1e-9
+    }
+  }
+}
