@@ -133,6 +133,15 @@ export fn Search.report(self, confidence: F64) -> Report fails Problem {
       or any older in (result.last_good else -1) + 1..bad { times(@trials, older, :crash) >= 1 }
   }
 
+  // The strays are the crashes of the builds that it clears.
+  claim if succeeds {
+    result.strays == @trials.count(
+      trial => trial.outcome == :crash and trial.build <= (result.last_good else -1)
+    )
+  }
+
+  claim if succeeds and @stray_rarity is none { result.strays == 0 }
+
   // There's a crash rate exactly when there's a first bad build.
   claim if succeeds { (result.crash_rate is none) == (result.first_bad is none) }
   claim if succeeds and result.crash_rate is some(rate) { not rate > 0.95 }
@@ -172,7 +181,7 @@ export fn Search.report(self, confidence: F64) -> Report fails Problem {
     range_among_strays(chances_of(starts), runs, confidence)
   }
 
-  report_on(range, starts, usable_builds(@trials, @builds.size))
+  report_on(range, starts, usable_builds(@trials, @builds.size), @trials)
 }
 
 // Suggests the trial with the most expected information per minute, or none if no build is usable.

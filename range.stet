@@ -1,7 +1,7 @@
 // Turns the chances into the range of builds that's reported.
 
 import ./belief { Start, highest_rate, last_start }
-import ./trials { Runs }
+import ./trials { Runs, Trial }
 
 // The fault began after `last_good`, and no later than `first_bad`.
 pub data Report {
@@ -17,6 +17,8 @@ pub data Report {
   crash_rate: F64?,
   // True if no usable build is left between the two ends, so that the range can't be narrowed.
   is_settled: Bool,
+  // How many crashes are put down as strays, which are those of `last_good` and older builds.
+  strays: Size,
 }
 
 pub spec fn Report.includes(self, start: Int) -> Bool {
@@ -34,7 +36,7 @@ pub spec fn Report.range(self, build_count: Size) -> Range {
   Range { first, last: @first_bad else build_count, confidence: @confidence }
 }
 
-pub fn report_on(range: Range, starts: [Start], usable: [Bool]) -> Report {
+pub fn report_on(range: Range, starts: [Start], usable: [Bool], trials: [Trial]) -> Report {
   proved require range.first <= range.last <= usable.size
 
   claim (result.last_good else -1) + 1 == range.first
@@ -51,6 +53,7 @@ pub fn report_on(range: Range, starts: [Start], usable: [Bool]) -> Report {
     confidence: range.confidence,
     crash_rate: if has_first_bad { mean_crash_rate(starts) } else { none },
     is_settled: not usable[range.first..range.last].has(true),
+    strays: trials.count(trial => trial.outcome == :crash and trial.build < range.first),
   }
 }
 

@@ -8,6 +8,7 @@ test "with no trials, the range is everything" {
     confidence: 1.0,
     crash_rate: none,
     is_settled: false,
+    strays: 0,
   }
 }
 

@@ -9,11 +9,11 @@ test "a crash on a build that's mostly clean is put down as a stray, until the s
   var search = with_strays(10, [(1, 1, 29), (4, 0, 30), (5, 10, 30), (9, 10, 30)])
   search.set_stray_rarity(none)
   trusting = search.report(0.95)
-  expect ends(trusting) == (none, 1)
+  expect ends(trusting) == (none, 1) and trusting.strays == 0
 
   search.set_stray_rarity(100)
   report = search.report(0.95)
-  expect ends(report) == (4, 5) and report.is_settled
+  expect ends(report) == (4, 5) and report.is_settled and report.strays == 1
   expect report.confidence.to_fixed(4) == "0.9964" and report.crash_rate?.to_fixed(4) == "0.2386"
 
   resumed = Search.resume(search.save())
@@ -33,6 +33,7 @@ test "one crash alone gives no first bad build, however rare strays are" {
     confidence: 1.0,
     crash_rate: none,
     is_settled: false,
+    strays: 0,
   }
 }
 
@@ -45,6 +46,7 @@ test "more confidence can move both ends" {
   search = with_strays(10, [(3, 0, 30), (4, 2, 8), (5, 10, 30)])
   loose = search.report(0.95)
   expect ends(loose) == (3, 4) and loose.confidence.to_fixed(4) == "0.9736" and loose.is_settled
+  expect loose.strays == 0
   strict = search.report(0.999)
   expect ends(strict) == (none, 5) and not strict.is_settled
 }
@@ -64,7 +66,7 @@ test "an unusable build settles the range, and changes nothing else" {
 test "crashes that are only as common as strays blame no build" {
   report = with_strays(10, [(9, 100, 9900)]).report(0.95)
   expect ends(report) == (9, none) and report.confidence.to_fixed(4) == "0.9998"
-  expect report.crash_rate is none and report.is_settled
+  expect report.crash_rate is none and report.is_settled and report.strays == 100
 }
 
 test "an end's second run may be on a build between the ends, but not on one outside them" {
@@ -116,6 +118,7 @@ test "the report is the model's, and no other range would be better" (
   expect has_enough_runs(search, good, bad) and report.confidence >= wanted
   expect report.confidence.is_near(model.chance_within(good + 1, bad), 1e-9)
 
+  expect report.strays == search.runs()[..good + 1].sum(runs => Int(runs.crashes))
   expect (report.crash_rate is none) == (bad == count)
   if report.crash_rate is some(rate) { expect rate.is_near(model.mean_rate(), rate * 1e-9) }
 

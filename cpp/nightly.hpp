@@ -53,6 +53,7 @@ struct Report {
   double confidence;
   std::optional<double> crash_rate;  // The fault's own, if there's a `first_bad`.
   bool is_settled;  // No usable build is left between the two ends.
+  int64_t strays;   // The crashes of `last_good` and older builds.
 };
 
 namespace detail {
@@ -171,7 +172,8 @@ class Search {
 
     const nightly_Report &report = result.ok;
     return {detail::to_optional(report.last_good), detail::to_optional(report.first_bad),
-            report.confidence, detail::to_optional(report.crash_rate), report.is_settled};
+            report.confidence, detail::to_optional(report.crash_rate), report.is_settled,
+            report.strays};
   }
 
   std::optional<Suggestion> next_trial(const std::vector<double> &fetch_minutes,

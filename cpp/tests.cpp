@@ -101,6 +101,19 @@ static void the_stray_rarity_is_kept() {
   EXPECT(!search.stray_rarity());
 }
 
+static void a_report_counts_the_strays() {
+  Search search(nightlies(2));
+  for (int run = 0; run < 100; run++) {
+    search.record(0, run < 3 ? Outcome::crash : Outcome::clean);
+    search.record(1, Outcome::crash);
+  }
+  EXPECT(search.report(0.95).first_bad == 0 && search.report(0.95).strays == 0);
+
+  search.set_stray_rarity(100);
+  nightly::Report report = search.report(0.95);
+  EXPECT(report.last_good == 0 && report.first_bad == 1 && report.strays == 3);
+}
+
 static void extreme_costs_give_the_usual_trial() {
   Search search(nightlies(4));
   EXPECT(search.next_trial({0, 0, 0, 0}, 1).value().build == 1);
@@ -196,6 +209,7 @@ int main() {
   quotes_steer_the_next_trial();
   a_saved_search_resumes();
   the_stray_rarity_is_kept();
+  a_report_counts_the_strays();
   extreme_costs_give_the_usual_trial();
   every_argument_reaches_the_library_whole();
   a_report_can_name_build_0();
