@@ -1,7 +1,12 @@
 # Notes
 
 ## Open questions
-None.
+- **With strays, should a settled range be preferred to a narrower one that can never settle?** The
+  ticket says to report the fewest starts, so the library does. Say that build 4 crashed once, builds
+  4 to 7 are now unusable, build 3 is good but has had a stray, and build 8 always crashes. The 95%
+  range is then from 2 to 4, with build 3's stray as its second crash. It's unsettled since build 3
+  is usable, and more runs don't change that. Asking for 99% gives 3 to 8, settled. This takes a
+  build that ran and later became unusable.
 
 ## Rules that must always hold
 A *stray* is a crash that isn't the one being chased. A search allows for strays only while its
@@ -11,14 +16,15 @@ A *stray* is a crash that isn't the one being chased. A search allows for strays
 2. An unusable build is no evidence either way.
 3. The range never separates builds that couldn't be tested apart.
 4. Unless strays are allowed for, the range never blames a build that's newer than one that crashed.
-5. Trial counts and `stray_rarity` survive saving and resuming exactly, and setting it alters no trial.
+5. Trial counts and `stray_rarity` survive saving and resuming exactly, and setting it alters no
+   trial.
 6. The confidence is honest: the range is right about as often as it says. That's on average over
    faults as they're weighed below, for a fault that stays at one rate, and for strays that come as
    often as stated.
 7. The next trial is the one that's expected to teach the most per minute, and is never on a build
    that's unusable.
-8. While strays are allowed for, no crash rules out any start, and one crash alone never gives a first
-   bad build.
+8. While strays are allowed for, no crash rules out any start, and one crash alone never gives a
+   first bad build.
 
 ## Other rules that a user would notice
 - Builds may share a date, and then keep the order given. They can't share a name.
@@ -32,8 +38,8 @@ A *stray* is a crash that isn't the one being chased. A search allows for strays
   out, and its mean takes in "in no build" too, where the rates stay as they began.
 - With strays, `last_good` has run clean, and it and the builds between the ends have two clean runs.
   `first_bad` has crashed, and it and the builds between the ends have two crashes. Of such ranges
-  with enough confidence, the one with the fewest starts is reported, where "in no build" is one. Ties
-  go to the greater confidence, and then to the older range.
+  with enough confidence, the one with the fewest starts is reported, where "in no build" is one.
+  Ties go to the greater confidence, and then to the older range.
 - A build's latest trial decides whether it's usable. Its earlier runs still count as evidence.
 - If every build is unusable, the range is settled, and is as wide as the earlier runs leave it.
 - Information is about where the fault began. A fetch is spread over a plan to run that build until

@@ -88,6 +88,17 @@ test "an end's second run may be on a build between the ends, but not on one out
   expect ends(search.report(0.9)) == (20, 22)
 }
 
+// NOTES.md asks the owner about this. No run of a usable build can give build 4 a second crash.
+test "a range that leans on a stray stays unsettled, unless more confidence is asked for" {
+  var search = with_strays(10, [(2, 0, 1000), (3, 10, 990), (4, 1, 0), (8, 1000, 0)])
+  for build in 4..8 { search.record(build, :unusable) }
+
+  loose = search.report(0.95)
+  expect ends(loose) == (2, 4) and not loose.is_settled
+  strict = search.report(0.99)
+  expect ends(strict) == (3, 8) and strict.is_settled
+}
+
 test "a tie goes to the greater confidence, and then to the older range" {
   runs = [Runs { crashes: 2, clean: 2 }; 3]
   expect range_among_strays([0.125, 0.25, 0.5, 0.125], runs, 0.25).first == 2

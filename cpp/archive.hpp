@@ -25,6 +25,7 @@ struct Archive {
   std::set<int64_t> downloaded = {};
   double download_minutes = 5;
   double run_minutes = 1;
+  double stray_rate = 0;  // The chance that something else crashes a run, of any build.
 
   // Returns the minutes that it would take to fetch each build.
   std::vector<double> quotes() const {
@@ -38,7 +39,9 @@ struct Archive {
     if (broken.count(build)) return nightly::Outcome::unusable;
 
     // The standard's distributions differ between compilers, and this doesn't.
-    bool crashes = build >= first_faulty && random() / 4294967296.0 < crash_rate;
+    auto happens = [&](double rate) { return random() / 4294967296.0 < rate; };
+    bool crashes =
+        (build >= first_faulty && happens(crash_rate)) || (stray_rate > 0 && happens(stray_rate));
     return crashes ? nightly::Outcome::crash : nightly::Outcome::clean;
   }
 };

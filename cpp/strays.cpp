@@ -1,0 +1,111 @@
+// Runs whole searches that allow for stray crashes. `hunt` fails if one doesn't settle.
+#include <ctime>
+#include <numeric>
+
+#include "hunt.hpp"
+#include "tally.hpp"
+
+using nightly::Search;
+
+static Search allowing_for_strays(int count, int stray_rarity, int rarity = 200) {
+  Search search(nightlies(count), rarity);
+  search.set_stray_rarity(stray_rarity);
+  return search;
+}
+
+// Returns how many of 500 ranges are right, for a 20% fault among 60 nightlies.
+static int right_ranges(double stray_rate, int stray_rarity) {
+  std::mt19937 random(1);
+  int right = 0;
+  for (int round = 0; round < 500; round++) {
+    Archive archive{60, int64_t(random() % 60), 0.2};
+    archive.download_minutes = 8;
+    archive.stray_rate = stray_rate;
+    Hunt result = hunt(allowing_for_strays(60, stray_rarity), archive, 0.95, random);
+    right += includes(result.report, archive.first_faulty);
+  }
+  std::printf("strays at %g, stated as 1 in %d: %d of 500 right\n", stray_rate, stray_rarity,
+              right);
+  return right;
+}
+
+static void strays_that_are_no_commoner_than_stated_ruin_no_hunt() {
+  EXPECT(right_ranges(0.01, 100) >= 460);
+  EXPECT(right_ranges(0, 100) >= 460);
+  EXPECT(right_ranges(0.01, 50) >= 460);
+}
+
+// Over faults drawn as they're weighed, too few wrong ranges fail, as too many do.
+static void the_confidence_is_exact_on_average() {
+  struct Setting {
+    int count, rarity, stray_rarity, hunts;
+  };
+  const Setting settings[] = {
+      {1, 20, 10, 500},  {6, 2, 2, 1000},  {8, 20, 20, 300},
+      {8, 50, 100, 150}, {28, 5, 30, 500}, {12, 10, 1000000, 500},
+  };
+
+  std::mt19937 random(2);
+  for (double confidence : {0.5, 0.8, 0.95, 0.99}) {
+    Tally overall;
+    for (auto [count, rarity, stray_rarity, hunts] : settings) {
+      std::vector<int> days(count);
+      std::iota(days.begin(), days.end(), 0);
+      Tally tally;
+      for (int round = 0; round < hunts; round++) {
+        Archive archive{count, draw_start(days, random), draw_rate(rarity, random)};
+        archive.stray_rate = 1.0 / stray_rarity;
+        for (int broken = 0; broken < count / 6; broken++) archive.broken.insert(random() % count);
+        Search search = allowing_for_strays(count, stray_rarity, rarity);
+        nightly::Report report = hunt(std::move(search), archive, confidence, random).report;
+        tally.add(report, archive.first_faulty);
+        overall.add(report, archive.first_faulty);
+      }
+      std::printf("strays 1 in %d, ", stray_rarity);
+      tally.print("daily", count, confidence);
+      EXPECT(tally.is_as_it_said());
+    }
+    EXPECT(overall.is_as_it_said());
+  }
+}
+
+// This goes by the processor's time, which other work on the machine hardly changes.
+template <class Call>
+static auto within_two_seconds(const char *name, Call call) {
+  std::clock_t began = std::clock();
+  auto answer = call();
+  double seconds = double(std::clock() - began) / CLOCKS_PER_SEC;
+  std::printf("%s: %.2f s\n", name, seconds);
+  EXPECT(seconds < 2);
+  return answer;
+}
+
+// Ten trials of each of 100,000 builds.
+static Search huge_search(Archive &archive, int stray_rarity) {
+  std::mt19937 random(3);
+  archive.stray_rate = 1.0 / stray_rarity;
+  Search search = allowing_for_strays(archive.size, stray_rarity);
+  for (int64_t trial = 0; trial < 1000000; trial++) {
+    search.record(trial % archive.size, archive.run(trial % archive.size, random));
+  }
+  return search;
+}
+
+// With the faint fault, nearly every build could be either end of a very wide range.
+static void a_huge_search_is_quick() {
+  for (auto [crash_rate, stray_rarity] : {std::pair{0.5, 100}, {0.005, 2}}) {
+    Archive archive{100000, 61234, crash_rate};
+    Search search = huge_search(archive, stray_rarity);
+    std::vector<double> quotes = archive.quotes();
+    nightly::Report report = within_two_seconds("report", [&] { return search.report(0.99); });
+    auto next = within_two_seconds("suggestion", [&] { return search.next_trial(quotes, 1); });
+    EXPECT(includes(report, 61234) && next.value().bits > 0);
+    EXPECT(Search::resume(search.save()).chances() == search.chances());
+  }
+}
+
+int main() {
+  strays_that_are_no_commoner_than_stated_ruin_no_hunt();
+  the_confidence_is_exact_on_average();
+  a_huge_search_is_quick();
+}
