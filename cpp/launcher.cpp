@@ -64,6 +64,7 @@ static void print_build(const char *label, const nightly::Build &build) {
 static void print_report(const nightly::Search &search) {
   nightly::Report report = search.report(wanted_confidence);
   std::vector<nightly::Build> builds = search.builds();
+  std::optional<int64_t> stray_rarity = search.stray_rarity();
 
   // The confidence is rounded down, so that 99.6% doesn't read as certain.
   std::printf("%s after %zu trials, with %.0f%% confidence.\n",
@@ -72,17 +73,33 @@ static void print_report(const nightly::Search &search) {
   if (report.last_good) print_build("Last good", builds[*report.last_good]);
   else std::puts("The fault may be older than every build.");
   if (report.first_bad) print_build("First bad", builds[*report.first_bad]);
+  else if (stray_rarity) std::puts("It may be that no build has the fault.");
   else std::puts("Nothing has crashed, so it may be that no build has the fault.");
-  if (report.crash_rate) std::printf("About %.0f%% of runs crash.\n", *report.crash_rate * 100);
+
+  if (report.crash_rate) {
+    std::printf("About %.0f%% of runs crash%s.\n", *report.crash_rate * 100,
+                stray_rarity ? ", not counting strays" : "");
+  }
+  if (stray_rarity) {
+    std::printf("Crashes put down as strays: %lld (allowing for one run in %lld)\n",
+                (long long)report.strays, (long long)*stray_rarity);
+  }
 }
 
-static void hunt(const std::string &path, size_t max_trials) {
+static void hunt(const std::string &path, size_t max_trials, std::optional<int64_t> stray_rarity) {
   // The fault came in with build 58, which won't start, and crashes one run in four.
   Archive archive{90, 58, 0.25, {20, 44, 58}};
   std::vector<nightly::Build> builds = nightlies(archive.size);
   wait_for_turn(path);
   nightly::Search search = open_search(path, builds);
   for (nightly::Trial trial : search.history()) archive.downloaded.insert(trial.build);
+
+  // The setting is saved at once, since there may be no trial left to make.
+  if (stray_rarity) {
+    search.set_stray_rarity(stray_rarity);
+    save_search(path, search);
+  }
+  if (search.stray_rarity()) archive.stray_rate = 1.0 / *search.stray_rarity();
 
   for (size_t done = 0; done < max_trials && !search.report(wanted_confidence).is_settled; done++) {
     // A range that isn't settled has a usable build in it, so there's always a suggestion.
@@ -102,21 +119,46 @@ static void hunt(const std::string &path, size_t max_trials) {
   print_report(search);
 }
 
-static bool parse_count(const char *text, size_t &count) {
+template <class Number>
+static bool parse_number(const char *text, Number &number) {
   const char *end = text + std::strlen(text);
-  std::from_chars_result parsed = std::from_chars(text, end, count);
+  std::from_chars_result parsed = std::from_chars(text, end, number);
   return parsed.ec == std::errc() && parsed.ptr == end;
 }
 
-int main(int count, char **arguments) {
+struct Options {
+  std::string path;
   size_t max_trials = SIZE_MAX;
-  if (count != 2 && !(count == 3 && parse_count(arguments[2], max_trials))) {
-    std::fputs("usage: launcher HISTORY_FILE [MAX_TRIALS]\n", stderr);
+  std::optional<int64_t> stray_rarity;  // Without one, a history keeps its own.
+};
+
+static std::optional<Options> parse_options(int count, char **arguments) {
+  Options options;
+  std::vector<const char *> rest;
+  for (int at = 1; at < count; at++) {
+    if (std::strcmp(arguments[at], "--strays") != 0) {
+      rest.push_back(arguments[at]);
+    } else if (++at == count || !parse_number(arguments[at], options.stray_rarity.emplace())) {
+      return std::nullopt;
+    }
+  }
+
+  if (rest.size() != 1 && !(rest.size() == 2 && parse_number(rest[1], options.max_trials))) {
+    return std::nullopt;
+  }
+  options.path = rest[0];
+  return options;
+}
+
+int main(int count, char **arguments) {
+  std::optional<Options> options = parse_options(count, arguments);
+  if (!options) {
+    std::fputs("usage: launcher [--strays N] HISTORY_FILE [MAX_TRIALS]\n", stderr);
     return 2;
   }
 
   try {
-    hunt(follow_link(arguments[1]), max_trials);
+    hunt(follow_link(options->path), options->max_trials, options->stray_rarity);
   } catch (const std::exception &error) {
     std::fprintf(stderr, "launcher: %s\n", error.what());
     return 1;

@@ -51,6 +51,43 @@ for build in $(seq 0 88); do
   expect_other_archive "s/$dates/\1\3\2\3/"
 done
 
+# With --strays, good builds crash too. The hunt still finds the fault, and counts those crashes.
+$out/launcher --strays 10 "$work/strays.json" > "$work/strays.txt"
+grep -q '^Last good: build 57 ' "$work/strays.txt"
+grep -q '^First bad: build 59 ' "$work/strays.txt"
+strays=$(awk '$4 == "crash" && $3 + 0 <= 57' "$work/strays.txt" | wc -l)
+[ "$strays" -gt 0 ]
+grep -q "^Crashes put down as strays: $strays (allowing for one run in 10)" "$work/strays.txt"
+[ "$(grep -c stray "$work/whole.txt")" = 0 ]
+
+# A resumed history keeps its setting, and its archive keeps the strays.
+$out/launcher "$work/kept.json" 20 --strays 10 > /dev/null
+$out/launcher "$work/kept.json" > /dev/null
+cmp "$work/strays.json" "$work/kept.json"
+
+# The option changes the setting and no trial, even if there's no trial to make.
+$out/launcher --strays 20 "$work/kept.json" 0 | grep -q 'one run in 20)'
+sed 's/"stray_rarity":10,/"stray_rarity":20,/' "$work/strays.json" | cmp - "$work/kept.json"
+
+# Usage: expect_status STATUS ARGUMENTS. The launcher has to change no history, and begin none.
+expect_status() {
+  wanted=$1
+  shift
+  for name in strays unborn; do
+    status=0
+    $out/launcher "$work/$name.json" "$@" > /dev/null 2>&1 || status=$?
+    [ $status = "$wanted" ]
+  done
+  cmp "$work/strays.json" "$work/was.json"
+  [ ! -e "$work/unborn.json" ]
+}
+
+cp "$work/strays.json" "$work/was.json"
+for bad in 1 1000001 -5 0; do expect_status 1 --strays $bad; done
+for bad in '' ten 2.5 99999999999999999999; do expect_status 2 --strays "$bad"; done
+expect_status 2 --strays
+expect_status 2 --strays 10 20 30
+
 # Trials that are made through a link are saved in the history that it points to.
 $out/launcher "$work/target.json" 20 > /dev/null
 ln -s target.json "$work/link.json"
