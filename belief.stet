@@ -51,9 +51,11 @@ pub fn weigh(
   last = if stray_rarity is none { last_start(runs) } else { runs.size }
 
   // Measuring from the best fit keeps the weights from overflowing, or all underflowing.
-  best = fits[..=last].max_by(each_fit => each_fit.log_likelihood) else panic("start 0 is possible")
+  var best = fits[last].log_likelihood
+  for each_fit in fits[..last] { best = max(best, each_fit.log_likelihood) }
+
   weights = List.filled_by(last + 1, at => {
-    prior_weight(builds, at) * (fits[at].log_likelihood - best.log_likelihood).exp()
+    prior_weight(builds, at) * (fits[at].log_likelihood - best).exp()
   })
 
   total = weights.sum()

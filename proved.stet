@@ -41,3 +41,17 @@ pub fn clean_run_rules_nothing_out(search: Search, build: Int) -> ProofOnly<Bool
   now = later.chances()
   proof_only(every start in 0..was.size { (now[start] > 0.0) == (was[start] > 0.0) })
 }
+
+// However often builds have crashed, every start is possible once strays are allowed for. Putting
+// the old setting back leaves the search exactly as it was.
+pub fn strays_rule_nothing_out(search: Search, one_in: Int) -> ProofOnly<Bool> {
+  claim succeeds == (2 <= one_in <= 1_000_000)
+  claim if succeeds { result }
+
+  var later = copy search
+  later.set_stray_rarity(one_in)
+  chances = later.chances()
+
+  later.set_stray_rarity(search.stray_rarity())
+  proof_only(later == search and every chance in chances { chance > 0.0 })
+}

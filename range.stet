@@ -77,6 +77,7 @@ pub fn range_to_first_crash(chances: [F64], runs: [Runs], wanted: F64) -> Range 
   var first: Size = 0, confidence = 1.0, left_out = 0.0
   for at, build in runs[..last] {
     invariant identical(left_out, chance_before(chances, at))
+    invariant every newer in first..at { not is_good(chances, runs, wanted, newer) }
 
     left_out += chances[at]
 

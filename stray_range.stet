@@ -20,6 +20,11 @@ pub fn range_among_strays(chances: [F64], runs: [Runs], wanted: F64) -> Range {
   // The older ranges come first, and so keep a tie.
   var best = Range { first: 0, last: runs.size, confidence: 1.0 }
   for last in 0..chances.size {
+    invariant qualifies(best.first, best.last, chances, runs, wanted)
+    invariant best.confidence == chance_within(chances, best.first, best.last)
+    invariant best.last < last or (best.first == 0 and best.last == runs.size)
+    invariant is_unbeaten(best, last, chances, runs, wanted)
+
     range = narrowest_ending_at(last, evidence, runs, wanted) else continue
     saved_starts = (best.last - best.first) - (range.last - range.first)
     if saved_starts > 0 or (saved_starts == 0 and range.confidence > best.confidence) {
@@ -40,7 +45,37 @@ data Evidence {
   past_crash: List<Size>,
 }
 
+spec fn Evidence.is_of(self, runs: [Runs]) -> Bool {
+  @before.size == runs.size + 1
+    and @after.size == runs.size + 1
+    and is_rising(@before)
+    and (every after in @after { after >= 0.0 })
+    and is_past_newest(@past_clean, runs.map(build => build.clean > 0))
+    and is_past_newest(@past_crash, runs.map(build => build.crashes > 0))
+}
+
+spec fn is_rising(totals: [F64]) -> Bool {
+  every later in 0..totals.size {
+    every earlier in 0..=later { 0.0 <= totals[earlier] <= totals[later] }
+  }
+}
+
+// Returns the narrowest range that ends at `last` and qualifies, if there is one.
 fn narrowest_ending_at(last: Size, evidence: Evidence, runs: [Runs], wanted: F64) -> Range? {
+  proved require last <= runs.size, evidence.is_of(runs)
+
+  claim if result is some(range) {
+    range.last == last
+      and is_backed_up(range.first, last, runs)
+      and range.confidence == confidence(evidence.before[range.first], evidence.after[last])
+      and range.confidence >= wanted
+  }
+
+  claim every first in (result?.first else -1) + 1..=last {
+    not (is_backed_up(first, last, runs)
+      and confidence(evidence.before[first], evidence.after[last]) >= wanted)
+  }
+
   has_first_bad = last < runs.size
   if has_first_bad and runs[last].crashes == 0 { return none }
 
@@ -48,6 +83,10 @@ fn narrowest_ending_at(last: Size, evidence: Evidence, runs: [Runs], wanted: F64
   after = evidence.after[last]
   var limit =
     evidence.before[..=last].partition_point(before => confidence(before, after) >= wanted)
+  prove every first in 0..=last {
+    (first < limit) == (confidence(evidence.before[first], after) >= wanted)
+  }
+
   if has_first_bad and runs[last].crashes == 1 { limit = min(limit, evidence.past_crash[last]) }
   if limit == 0 { return none }
 
@@ -64,21 +103,46 @@ fn narrowest_ending_at(last: Size, evidence: Evidence, runs: [Runs], wanted: F64
 fn confidence(before: F64, after: F64) -> F64 { 1.0 - (before + after) }
 
 fn chances_before(chances: [F64]) -> List<F64> {
+  proved require chances.size >= 1, every chance in chances { chance > 0.0 }
+
+  claim result.size == chances.size and is_rising(result)
+  claim every start, total in result { identical(total, chance_before(chances, start)) }
+
   var totals = List.filled(chances.size, 0.0)
-  for start in 1..chances.size { totals[start] = totals[start - 1] + chances[start - 1] }
+  for start in 1..chances.size {
+    invariant every done in 0..start { identical(totals[done], chance_before(chances, done)) }
+    invariant is_rising(totals[..start])
+
+    totals[start] = totals[start - 1] + chances[start - 1]
+  }
 
   totals
 }
 
 fn chances_after(chances: [F64]) -> List<F64> {
+  proved require chances.size >= 1, every chance in chances { chance > 0.0 }
+
+  claim result.size == chances.size
+  claim every start, total in result {
+    total >= 0.0 and identical(total, chance_after(chances, start))
+  }
+
   var totals = List.filled(chances.size, 0.0)
-  for start in reverse 1..chances.size { totals[start - 1] = totals[start] + chances[start] }
+  for start in reverse 1..chances.size {
+    invariant every done in start - 1..chances.size {
+      totals[done] >= 0.0 and identical(totals[done], chance_after(chances, done))
+    }
+
+    totals[start - 1] = totals[start] + chances[start]
+  }
 
   totals
 }
 
 // Returns, for each start, the one just past the newest older build that's marked, or else 0.
 fn past_newest(is_marked: [Bool]) -> List<Size> {
+  claim is_past_newest(result, is_marked)
+
   var starts = List<Size>.filled(is_marked.size + 1, 0)
   for build, marked in is_marked {
     starts[build + 1] = if marked { build + 1 } else { starts[build] }
@@ -87,15 +151,28 @@ fn past_newest(is_marked: [Bool]) -> List<Size> {
   starts
 }
 
+spec fn is_past_newest(starts: [Size], is_marked: [Bool]) -> Bool {
+  starts.size == is_marked.size + 1 and every start, past in starts {
+    past <= start
+      and (past == 0 or is_marked[past - 1])
+      and every build in past..start { not is_marked[build] }
+  }
+}
+
 // The range qualifies, and has the confidence of its starts. No other that qualifies beats it.
 pub spec fn is_best_range(range: Range, chances: [F64], runs: [Runs], wanted: F64) -> Bool {
   qualifies(range.first, range.last, chances, runs, wanted)
     and range.confidence == chance_within(chances, range.first, range.last)
-    and every last in 0..chances.size {
-      every first in 0..=last {
-        not (qualifies(first, last, chances, runs, wanted) and beats(first, last, chances, range))
-      }
+    and is_unbeaten(range, chances.size, chances, runs, wanted)
+}
+
+// No range that qualifies, and that ends before the start `limit`, beats this one.
+spec fn is_unbeaten(range: Range, limit: Int, chances: [F64], runs: [Runs], wanted: F64) -> Bool {
+  every last in 0..limit {
+    every first in 0..=last {
+      not (qualifies(first, last, chances, runs, wanted) and beats(first, last, chances, range))
     }
+  }
 }
 
 spec fn qualifies(first: Int, last: Int, chances: [F64], runs: [Runs], wanted: F64) -> Bool {
