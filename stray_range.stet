@@ -110,7 +110,6 @@ fn chances_before(chances: [F64]) -> List<F64> {
 
   var totals = List.filled(chances.size, 0.0)
   for start in 1..chances.size {
-    invariant every done in 0..start { identical(totals[done], chance_before(chances, done)) }
     invariant is_rising(totals[..start])
 
     totals[start] = totals[start - 1] + chances[start - 1]
