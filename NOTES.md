@@ -44,7 +44,8 @@ A *stray* is a crash that isn't the one being chased. A search allows for strays
 - If every build is unusable, the range is settled, and is as wide as the earlier runs leave it.
 - Information is about where the fault began. A fetch is spread over a plan to run that build until
   it crashes, by the fault or a stray, at most 1, 2, 4 or more times, up to `rarity`. Ties go to the
-  shorter plan, and then to the older build.
+  shorter plan, and then to the older build. With strays a plan also has at most 64 times
+  `stray_rarity` runs, since a longer one would teach nothing.
 - Information that's within rounding error counts as none, however cheap it is to get.
 - Costs may be of any finite size, and only their ratios matter. A plan's `minutes` stop at the
   largest double.

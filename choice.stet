@@ -69,7 +69,13 @@ spec fn is_in_tie_order(plans: [Plan]) -> Bool {
   }
 }
 
-// Returns each build's plans for 1, 2, 4 and so on runs, up to as many as the rarest crash takes.
+// A plan needs no more runs than the rarest crash takes. With strays, one that's long enough for 64
+// of them is sure to crash in any build, and so teaches nothing.
+fn longest_plan(rarity: Rarity, stray_rarity: StrayRarity?) -> Int {
+  if stray_rarity is some(one_in) { min(rarity, 64 * one_in) } else { rarity }
+}
+
+// Returns each build's plans for 1, 2, 4 and so on runs, up to the longest that's of use.
 pub fn all_plans(
   starts: [Start],
   rarity: Rarity,
@@ -86,14 +92,18 @@ pub fn all_plans(
 
   // Each build has a plan for one run, and each plan has one that's twice as long, up to the limit.
   claim every build in 0..fetch_minutes.size { result[build].is_for(build, 1) }
-  claim doubles_up_to(result, fetch_minutes.size, rarity)
+  claim if stray_rarity is some(one_in) and 64 * one_in < rarity {
+    doubles_up_to(result, fetch_minutes.size, 64 * one_in)
+  } else {
+    doubles_up_to(result, fetch_minutes.size, rarity)
+  }
 
   // A plan stops at a crash of either kind, so a faulty build's rates take in the strays.
   stray_rate = if stray_rarity is some(one_in) { 1.0 / F64(one_in) } else { 0.0 }
   rates = crash_rates(rarity).map(rate => rate.value + (1.0 - rate.value) * stray_rate)
   var max_runs = 1
   var plans = plans_for(max_runs, starts, rates, stray_rate, fetch_minutes, run_minutes)
-  while max_runs <= rarity / 2 {
+  while max_runs <= longest_plan(rarity, stray_rarity) / 2 {
     invariant doubles_up_to(plans, fetch_minutes.size, max_runs)
     invariant every at, plan in plans {
       if at + fetch_minutes.size >= plans.size {

@@ -1,13 +1,14 @@
 // Runs whole searches that allow for stray crashes. `hunt` fails if one doesn't settle.
 #include <ctime>
 #include <numeric>
+#include <tuple>
 
 #include "hunt.hpp"
 #include "tally.hpp"
 
 using nightly::Search;
 
-static Search allowing_for_strays(int count, int stray_rarity, int rarity = 200) {
+static Search allowing_for_strays(int count, int stray_rarity, int64_t rarity = 200) {
   Search search(nightlies(count), rarity);
   search.set_stray_rarity(stray_rarity);
   return search;
@@ -81,10 +82,10 @@ static auto within_two_seconds(const char *name, Call call) {
 }
 
 // Ten trials of each of 100,000 builds.
-static Search huge_search(Archive &archive, int stray_rarity) {
+static Search huge_search(Archive &archive, int stray_rarity, int64_t rarity) {
   std::mt19937 random(3);
   archive.stray_rate = 1.0 / stray_rarity;
-  Search search = allowing_for_strays(archive.size, stray_rarity);
+  Search search = allowing_for_strays(archive.size, stray_rarity, rarity);
   for (int64_t trial = 0; trial < 1000000; trial++) {
     search.record(trial % archive.size, archive.run(trial % archive.size, random));
   }
@@ -93,9 +94,11 @@ static Search huge_search(Archive &archive, int stray_rarity) {
 
 // With the faint fault, nearly every build could be either end of a very wide range.
 static void a_huge_search_is_quick() {
-  for (auto [crash_rate, stray_rarity] : {std::pair{0.5, 100}, {0.005, 2}}) {
+  const std::tuple<double, int, int64_t> settings[] = {
+      {0.5, 100, 200}, {0.005, 2, 200}, {0.5, 2, INT64_MAX}};
+  for (auto [crash_rate, stray_rarity, rarity] : settings) {
     Archive archive{100000, 61234, crash_rate};
-    Search search = huge_search(archive, stray_rarity);
+    Search search = huge_search(archive, stray_rarity, rarity);
     std::vector<double> quotes = archive.quotes();
     nightly::Report report = within_two_seconds("report", [&] { return search.report(0.99); });
     auto next = within_two_seconds("suggestion", [&] { return search.next_trial(quotes, 1); });
