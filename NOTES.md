@@ -46,7 +46,8 @@ A *stray* is a crash that isn't the one being chased. A search allows for strays
   it crashes, by the fault or a stray, at most 1, 2, 4 or more times, up to `rarity`. Ties go to the
   shorter plan, and then to the older build. With strays a plan also has at most 64 times
   `stray_rarity` runs, since a longer one would teach nothing.
-- Information that's within rounding error counts as none, however cheap it is to get.
+- Information that's within rounding error counts as none, however cheap it is to get. With strays,
+  that stops a hunt among 60 builds at a confidence of about 1 less 1e-12, and sooner among more.
 - Costs may be of any finite size, and only their ratios matter. A plan's `minutes` stop at the
   largest double.
 - There's still a suggestion once the range is settled, for a caller who wants more confidence.

@@ -27,6 +27,18 @@ First bad: build 59 (2026-03-04)
 About 26% of runs crash.
 ```
 
+With `--strays N`, one run in N of any build crashes for some other reason, and the hunt allows for
+that. A resumed history keeps its N unless the option is given. `out/launcher --strays 10 out/b.json`
+ends with:
+
+```
+Settled after 92 trials, with 95% confidence.
+Last good: build 57 (2026-03-02)
+First bad: build 59 (2026-03-04)
+About 38% of runs crash, not counting strays.
+Crashes put down as strays: 4 (allowing for one run in 10)
+```
+
 ## Use it
 
 Include cpp/nightly.hpp, and link as above.
@@ -55,22 +67,25 @@ nightly::Report hunt() {
 | `Search(builds, rarity = 200)` | Begins with builds from oldest to newest, which other calls name by position. It allows for a crash as rare as one in `rarity` runs, but leave it some room (see below). |
 | `next_trial(fetch_minutes, run_minutes)` | Suggests a build, or nothing if none is usable. Ask again after each run. |
 | `record(build, outcome)` | Records a trial of any build, suggested or not. |
-| `report(confidence)` | Says that the fault began after `last_good` and no later than `first_bad`. With no `last_good` it may be older than every build, and with no `first_bad` it may be in none. `is_settled` means that no usable build is left between them. |
+| `set_stray_rarity(N)`, `stray_rarity()` | Set and read the allowance for a stray crash in one run in N, from 2 to 1,000,000. It's off at first, and `std::nullopt` turns it off. It can be changed at any time, and applies to earlier trials too. |
+| `report(confidence)` | Says that the fault began after `last_good` and no later than `first_bad`. With no `last_good` it may be older than every build, and with no `first_bad` it may be in none. `is_settled` means that no usable build is left between them. `strays` counts the crashes of `last_good` and older builds. `crash_rate` is the fault's own, and comes with a `first_bad`. |
 | `chances()` | Gives each build's chance of being the first bad one, and last the chance that none is. |
-| `save()`, `Search::resume(text)` | Write and read the builds and every trial, as JSON. |
+| `save()`, `Search::resume(text)` | Write and read the builds, the settings and every trial, as JSON. |
 | `builds()`, `history()`, `runs()` | Give the builds, the trials in order, and each build's crashes and clean runs. |
 
 A bad argument or an unreadable history throws `nightly::Error`, and changes nothing. Running out of
 memory throws one too, with the message "Memory".
 
-- **Record only the crash that you're chasing.** One crash is taken as proof that a build has the fault.
+- **Allow for strays, or record only the crash that you're chasing.** With the setting off, one crash
+  is taken as proof that a build has the fault.
 - **Record the clean runs too,** or the crash looks more frequent than it is, and builds are cleared
   too soon. The same happens if the crash is about as rare as `rarity` allows for, or rarer.
 - **After resuming, check that `builds()` equals your own list.** Trials and quotes go by position,
   so if your archive has dropped an old nightly since, each would be taken for another build's.
 
 With ten years of nightlies, a suggestion takes about 3 ms. With 100,000 builds and a million trials,
-it takes 0.2 s, in a process of about 110 MB.
+it takes 0.2 to 0.3 s, in a process of about 110 MB, and a report takes 0.1 s. That's with strays or
+without. With strays and the largest `rarity`, a suggestion takes up to 1.5 s.
 
 ## How far to trust the confidence
 
@@ -93,32 +108,91 @@ A very long gap can settle the range almost by itself, and a larger `rarity` bar
 If the gap doesn't mean more changes, give the builds evenly spaced dates, at any spacing. Otherwise
 ask for 99.9%, which was right in 999 of 1,000 hunts for the last row, and took 12 times the runs.
 
+The fault is assumed to stay once it has begun, at one rate. The library doesn't look for one that was
+fixed again, or that some machines never show. A 10% fault that lasted for 20 of 60 nightlies was
+still found in 97% of hunts, but one that lasted for 5 in only 54%.
+
+## Stray crashes
+
+A *stray* is a crash that testers can't tell from the one they're chasing, but that any build may
+have. While strays are allowed for, both ends of the range are uncertain, so it may blame a build
+that's newer than one that crashed. Both limits above still apply.
+
+**To choose N,** run a build from well before the fault, or look at old crash reports, and divide the
+runs by the crashes. Ten crashes are enough to get within about a factor of two. If you're unsure,
+err toward a smaller N, but keep one in N well below the fault's own rate. To see how much the answer
+depends on N, ask for the report at half and at twice that, which alters no trial.
+
+These hunts were among 60 nightlies, with the fault in a random build, a `rarity` of 200, fetches of 8
+minutes and runs of 1:
+
+| The fault crashes | Strays come in | N | A 95% range was right in | Median trials |
+|-|-|-|-|-|
+| 20% of runs | no run | off | 98% of 2,000 hunts | 95 |
+| | 1 run in 100 | off | **46%** of 2,000 | 120 |
+| | 1 in 100 | 100 | 96% of 2,000 | 110 |
+| 20%, with strays rarer than stated | no run | 100 | 96% of 2,000 | 98 |
+| | 1 in 100 | 50 | 96% of 2,000 | 116 |
+| | 1 in 100 | 10 | 96% of 2,000 | 389 |
+| 20%, with strays commoner than stated | 1 in 100 | 200 | 95% of 2,000 | 105 |
+| | 1 in 100 | 1,000 | **79%** of 2,000 | 122 |
+| | 1 in 50 | 100 | **93%** of 2,000 | 122 |
+| | 1 in 25 | 100 | **50%** of 2,000 | 180 |
+| | 1 in 10 | 100 | **8%** of 2,000 | 114 |
+| 5% | 1 in 100 | 100 | 95% of 1,000 | 640 |
+| 2% | 1 in 100 | 100 | 96% of 1,000 | 2,430 |
+| | 1 in 100 | 200 | **41%** of 200 | 2,888 |
+| | 1 in 100 | 50 | 97% of 300 | 7,473 |
+| | 1 in 100 | 25 | **none** of 300 | 2,439 |
+| 1% | 1 in 100 | 100 | 95% of 400 | 7,379 |
+| 0.5% | 1 in 100 | 100 | **91%** of 200 | 19,851 |
+| There's no fault | 1 in 100 | 100 | all of 200 | 3,546 |
+
+- **Strays that are commoner than stated look like a fault,** so the range blames too old a build.
+- **Strays that are rarer than stated mostly cost runs,** until N explains away the fault itself.
+  With N of 25, every hunt for the 2% fault said that no build had it.
+- **A fault that's hardly commoner than the strays takes thousands of runs,** and N has to be nearly
+  right. Without strays, the 2% and 1% faults took 877 and 1,434 trials. Showing that no usable build
+  has the fault is slow too, and a smaller `rarity` helps: at 20, the last row took 138 trials.
+- **Put a limit on a loop that waits for `is_settled`.** If a build crashed once and then became
+  unusable, the range can stay unsettled for good, until you ask for more confidence (see NOTES.md).
+  Among 60 builds, a confidence beyond about 1 less 1e-12 is also out of reach.
+
 ## What's proved
 
-These are about the Stet library, and hold for every call that returns.
+These are about the Stet library, and hold for every call that returns. They hold with strays or
+without, unless they say otherwise.
 
 - **One clean run never rules a build out.** A build's chance is zero only if an older build has
-  crashed. The range leaves out older builds only after two clean runs, of `last_good` or of builds
-  between it and `first_bad`. A rare crash needs many more than two. How many depends on the sizes
-  of the chances, which are only tested.
-- **An unusable build is no evidence.** Reporting one changes no chance, neither end of the range,
-  and neither its confidence nor its crash rate.
-- **The range never separates builds that weren't tested apart.** It ends at the oldest build that
-  crashed, and begins after one that ran clean. A build that has never run is inside or outside the
-  range together with the next one. It's settled exactly when no usable build is between its ends.
+  crashed, and strays aren't allowed for. The range leaves out older builds only after two clean
+  runs, of `last_good` or of builds between it and `first_bad`. A rare crash needs many more than
+  two. How many depends on the sizes of the chances, which are only tested.
+- **With strays, no crash rules out any start, and one crash alone gives no first bad build.** That
+  takes two, of `first_bad` or of builds between it and `last_good`.
+- **An unusable build is no evidence.** Reporting one changes no chance, and nothing in the report
+  but whether it's settled.
+- **The range never separates builds that weren't tested apart.** It ends at a build that crashed,
+  which without strays is the oldest that did, and begins after one that ran clean. A build that has
+  never run is inside or outside the range together with the next one. It's settled exactly when no
+  usable build is between its ends.
 - **The range is the narrowest** that those rules allow at the confidence asked for. Its confidence
-  is 1 less the `chances()` of the older builds that it leaves out. The sizes of those chances are
-  only tested.
-- **Trial counts survive exactly.** The counts are those of the trials recorded, and whatever is saved
-  resumes as the same search. Storing the text is the launcher's job.
+  is 1 less the `chances()` that it leaves out. With strays, ties go to the greater confidence, and
+  then to the older range. The sizes of the chances are only tested.
+- **A report's `strays` are the crashes of `last_good` and older builds,** and 0 with the setting
+  off.
+- **The setting takes every N from 2 to 1,000,000, and refuses the rest.** It alters no trial, and
+  putting the old setting back gives the same search as before.
+- **Trial counts survive exactly.** The counts are those of the trials recorded, and whatever is
+  saved resumes as the same search, with the same N. Storing the text is the launcher's job.
 - **An unusable build is never suggested,** and there's a suggestion whenever a build is usable.
 - **No usable build's plan scores higher than the suggested one.** Every build has plans for 1, 2, 4
-  and so on runs, up to `rarity`. Equal scores go to the shorter plan, and then to the older build.
-  That a score measures information per minute is only tested.
+  and so on runs, up to `rarity`, or with strays up to 64 times N if that's less. Equal scores go to
+  the shorter plan, and then to the older build. That a score measures information per minute is only
+  tested.
 - **A search's builds are in date order, and no two share a name,** also after resuming. A new search
   accepts every such list that isn't empty, with any `rarity` from 2 up.
 - **The list of crash rates** goes from 95% down to one in `rarity`, however large that is. A rate is
-  reported exactly when something has crashed, and is never above 95%. Its size is only tested.
+  reported exactly when there's a first bad build, and is never above 95%. Its size is only tested.
 - **No call panics,** as by an overflow or a bad index. Running out of memory isn't covered, and it
   isn't proved that every call ends.
 
@@ -129,17 +203,24 @@ as it's read.
 
 ## What's only tested
 
-- The sizes of the chances and of the crash rate, and that the suggestion teaches the most per minute.
-  These are compared with a slow, plain model, at any rarity, with gaps of up to centuries, and with
-  costs from the smallest double to nearly the largest. Most of those searches have at most 8 builds,
-  and three have 300. The chooser looks only one build ahead, so a whole search isn't always the
-  shortest possible.
-- That the confidence is right on average, and neither too high nor too low. That's tested at 50%, 80%,
-  95% and 99%, with rarities from 2 to 2,000, among 1 to 300 builds that are daily, monthly, on one
-  day, in bursts or split by a gap. The tests also repeat 200 hunts for the table's first, second and
-  fourth rows, and try its advice with more frequent crashes, among daily and monthly builds.
-- That following the suggestions settles the range, for rarities up to 1,000 and ordinary costs.
-- That a malformed history is refused, and that `history()` gives every trial.
+- The sizes of the chances and of the crash rate, and that the suggestion teaches the most per
+  minute. These are compared with a slow, plain model, at any rarity and any N, with gaps of up to
+  centuries, and with costs from the smallest double to nearly the largest. Most of those searches
+  have at most 8 builds, and three have 300. The chooser looks only one build ahead, so a whole
+  search isn't always the shortest possible.
+- That the confidence is right on average, and neither too high nor too low. That's tested at 50%,
+  80%, 95% and 99%, with rarities from 2 to 2,000, among 1 to 300 builds that are daily, monthly, on
+  one day, in bursts or split by a gap. The tests also repeat 200 hunts for the table's first, second
+  and fourth rows, and try its advice with more frequent crashes, among daily and monthly builds.
+- The same with strays that come as often as stated, with N from 2 to 1,000,000, among 1 to 28
+  nightlies. The tests also repeat 500 hunts for five of the rows for a 20% fault. The other rows
+  were measured once.
+- That following the suggestions settles the range, for rarities up to 1,000 and ordinary costs. With
+  strays, that's tested only in those hunts.
+- That with strays, a report or a suggestion among 100,000 builds and a million trials takes under
+  two seconds.
+- That a malformed history is refused, that one from before strays resumes with them off, and that
+  `history()` gives every trial.
 - The C++ wrapper, including several threads that read one search.
 - The launcher, including several that share a history, one that's killed, and a history that's
   behind a link or is another archive's. It doesn't sync its file, so a power cut may damage that.

@@ -36,6 +36,12 @@ static void strays_that_are_no_commoner_than_stated_ruin_no_hunt() {
   EXPECT(right_ranges(0.01, 50) >= 460);
 }
 
+// README.md says that these are right in 95% and 79% of hunts.
+static void understated_strays_do_no_more_harm_than_is_known() {
+  EXPECT(right_ranges(0.01, 200) >= 460);
+  EXPECT(right_ranges(0.01, 1000) >= 370);
+}
+
 // Over faults drawn as they're weighed, too few wrong ranges fail, as too many do.
 static void the_confidence_is_exact_on_average() {
   struct Setting {
@@ -109,6 +115,7 @@ static void a_huge_search_is_quick() {
 
 int main() {
   strays_that_are_no_commoner_than_stated_ruin_no_hunt();
+  understated_strays_do_no_more_harm_than_is_known();
   the_confidence_is_exact_on_average();
   a_huge_search_is_quick();
 }
