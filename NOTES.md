@@ -1,16 +1,20 @@
 # Notes
 
 ## Open questions
-- **With strays, should a settled range be preferred to a narrower one that can never settle?** The
-  ticket says to report the fewest starts, so the library does. Say that build 4 crashed once, builds
-  4 to 7 are now unusable, build 3 is good but has had a stray, and build 8 always crashes. The 95%
-  range is then from 2 to 4, with build 3's stray as its second crash. It's unsettled since build 3
-  is usable, and more runs don't change that. Asking for 99% gives 3 to 8, settled. This takes a
-  build that ran and later became unusable.
+- **Should a range that's asked for by size be free to end at any build?** The ticket asks for the
+  greatest total chance, but also that the ends mean what they do in today's report. Taking any K
+  starts would break rules 1, 3 and 8 below, as by naming a last good build that never ran. So the
+  library chooses only among ranges whose ends `report` could give, and refuses if none is short
+  enough. That has two costs:
+  - If build 1 is good, build 5 has crashed and nothing between has run, a K of 3 is refused.
+  - With strays, the only range that's short enough may be a very unlikely one. If build 9 in that
+    search is the newest, and often crashes but has two clean runs, a K of 1 gives "in no build",
+    with a confidence near 0. The ticket says to report it "however low its confidence is".
 
 ## Rules that must always hold
 A *stray* is a crash that isn't the one being chased. A search allows for strays only while its
-`stray_rarity` is set. These rules hold either way, unless they say otherwise.
+`stray_rarity` is set. These rules hold either way, unless they say otherwise, and whether
+a range is asked for by confidence or by size.
 
 1. One clean run never rules a build out.
 2. An unusable build is no evidence either way.
@@ -25,6 +29,9 @@ A *stray* is a crash that isn't the one being chased. A search allows for strays
    that's unusable.
 8. While strays are allowed for, no crash rules out any start, and one crash alone never gives a
    first bad build.
+9. A range that's asked for by size has at most that many starts, and its confidence is the total
+   chance of the starts inside it.
+10. Asking for a report changes no other answer, and nothing in the saved history.
 
 ## Other rules that a user would notice
 - Builds may share a date, and then keep the order given. They can't share a name.
@@ -39,7 +46,12 @@ A *stray* is a crash that isn't the one being chased. A search allows for strays
 - With strays, `last_good` has run clean, and it and the builds between the ends have two clean runs.
   `first_bad` has crashed, and it and the builds between the ends have two crashes. Of such ranges
   with enough confidence, the one with the fewest starts is reported, where "in no build" is one.
-  Ties go to the greater confidence, and then to the older range.
+  Ties go to the greater confidence, and then to the older range. The fewest starts win even if that
+  range can never settle, because reporting a build unusable shouldn't move the range.
+- Asked for by size, the range is the one with the greatest total chance, of those that are short
+  enough and whose ends `report` could give. Ties go to fewer starts, and then to the older range.
+  Totals are compared exactly, so a start with any chance at all is taken in if there's room, even
+  when the confidence already rounds to 1.
 - A build's latest trial decides whether it's usable. Its earlier runs still count as evidence.
 - If every build is unusable, the range is settled, and is as wide as the earlier runs leave it.
 - Information is about where the fault began. A fetch is spread over a plan to run that build until

@@ -155,7 +155,7 @@ minutes and runs of 1:
   right. Without strays, the 2% and 1% faults took 877 and 1,434 trials. Showing that no usable build
   has the fault is slow too, and a smaller `rarity` helps: at 20, the last row took 138 trials.
 - **Put a limit on a loop that waits for `is_settled`.** If a build crashed once and then became
-  unusable, the range can stay unsettled for good, until you ask for more confidence (see NOTES.md).
+  unusable, the range can stay unsettled for good, until you ask for more confidence.
   Among 60 builds, a confidence beyond about 1 less 1e-12 is also out of reach.
 
 ## What's proved

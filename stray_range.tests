@@ -88,7 +88,7 @@ test "an end's second run may be on a build between the ends, but not on one out
   expect ends(search.report(0.9)) == (20, 22)
 }
 
-// NOTES.md asks the owner about this. No run of a usable build can give build 4 a second crash.
+// The owner chose to keep this limit. No run of a usable build can give build 4 a second crash.
 test "a range that leans on a stray stays unsettled, unless more confidence is asked for" {
   var search = with_strays(10, [(2, 0, 1000), (3, 10, 990), (4, 1, 0), (8, 1000, 0)])
   for build in 4..8 { search.record(build, :unusable) }
