@@ -10,6 +10,7 @@ import ./builds { Build, can_be_searched, find_problem }
 import ./choice { Suggestion, all_plans, best_plan, is_best }
 import ./problems { Problem }
 import ./range { Report, range_to_first_crash, report_on }
+import ./short_range { likeliest_range }
 import ./stray_range { is_best_range, range_among_strays }
 import ./trials { Outcome, Runs, Trial, all_within, is_usable, runs_by_build, times, usable_builds }
 
@@ -180,6 +181,19 @@ export fn Search.report(self, confidence: F64) -> Report fails Problem {
   } else {
     range_among_strays(chances_of(starts), runs, confidence)
   }
+
+  report_on(range, starts, usable_builds(@trials, @builds.size), @trials)
+}
+
+// Returns the likeliest range of at most `max_starts` starts, however low its confidence is. So it
+// may be settled long before the search is over. Its ends need the same runs as those of `report`,
+// and the call is refused if no range that's short enough has them.
+export fn Search.report_likeliest(self, max_starts: Int) -> Report fails Problem {
+  if max_starts < 1 { fail :bad_size }
+  runs = @runs()
+  starts = weigh(@builds, runs, @rarity, @stray_rarity)
+  range = likeliest_range(chances_of(starts), runs, @stray_rarity is not none, max_starts)
+    else fail :no_range_so_short(max_starts)
 
   report_on(range, starts, usable_builds(@trials, @builds.size), @trials)
 }

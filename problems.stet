@@ -1,6 +1,7 @@
 // Why a call is refused. All calls share this type, so that C++ handles failures in one place.
 
-// A case that holds an integer names a build by its position.
+// A case that holds an integer names a build by its position, except that `no_range_so_short` holds
+// the number of starts that was asked for.
 pub type Problem =
   | no_builds
   | out_of_order(Size)
@@ -13,6 +14,8 @@ pub type Problem =
   | bad_run_time
   | unreadable_history(Text)
   | bad_stray_rarity
+  | bad_size
+  | no_range_so_short(Int)
 
 export fn Problem.message(self) -> Text {
   match self {
@@ -27,5 +30,8 @@ export fn Problem.message(self) -> Text {
     :bad_run_time => "the minutes for a run must be finite, and above 0"
     :unreadable_history(reason) => "the saved history can't be read: {reason}"
     :bad_stray_rarity => "strays must come in one run in 2 to 1,000,000"
+    :bad_size => "a range must be allowed 1 or more starts"
+    :no_range_so_short(starts) =>
+      "the runs so far can't back up a range as short as {starts.with_noun("start", "starts")}"
   }
 }

@@ -139,7 +139,7 @@ fn chances_after(chances: [F64]) -> List<F64> {
 }
 
 // Returns, for each start, the one just past the newest older build that's marked, or else 0.
-fn past_newest(is_marked: [Bool]) -> List<Size> {
+pub fn past_newest(is_marked: [Bool]) -> List<Size> {
   claim is_past_newest(result, is_marked)
 
   var starts = List<Size>.filled(is_marked.size + 1, 0)

@@ -1,0 +1,156 @@
+import ./nightly { Search }
+import ./range { Report }
+import ./samples { builds_on, nightlies, repeat, with_strays }
+
+fn ends(report: Report) -> (Int?, Int?) { (report.last_good, report.first_bad) }
+
+fn without_strays(count: Size, runs: [(Int, Int, Int)]) -> Search {
+  var search = with_strays(count, runs)
+  search.set_stray_rarity(none)
+  search
+}
+
+fn unfinished() -> Search {
+  without_strays(10, [(1, 0, 10), (2, 0, 4), (3, 0, 3), (4, 0, 3), (5, 2, 6)])
+}
+
+fn unfinished_among_strays() -> Search {
+  with_strays(10, [(2, 0, 20), (3, 0, 20), (4, 2, 28), (5, 2, 8), (6, 5, 15), (9, 10, 30)])
+}
+
+test "a shorter range has less confidence, and may be settled all the same" {
+  three = unfinished().report_likeliest(3)
+  expect ends(three) == (2, 5) and not three.is_settled and three.strays == 0
+  expect three.confidence.to_fixed(4) == "0.8462" and three.crash_rate?.to_fixed(4) == "0.1760"
+
+  one = unfinished().report_likeliest(1)
+  expect ends(one) == (4, 5) and one.confidence.to_fixed(4) == "0.4659" and one.is_settled
+}
+
+test "with room to spare, the range is every start that's still possible" {
+  report = unfinished().report_likeliest(each(6, 1_000_000, Int.max_value()))
+  expect ends(report) == (none, 5) and report.confidence == 1.0
+}
+
+test "among strays, the size decides which crashes are put down as strays" {
+  one = unfinished_among_strays().report_likeliest(1)
+  expect ends(one) == (4, 5) and one.is_settled and one.strays == 2
+  expect one.confidence.to_fixed(4) == "0.5704" and one.crash_rate?.to_fixed(4) == "0.2090"
+
+  two = unfinished_among_strays().report_likeliest(2)
+  expect ends(two) == (3, 5) and not two.is_settled and two.strays == 0
+  expect two.confidence.to_fixed(4) == "0.9779"
+}
+
+test "an unusable build settles the likeliest range, and changes nothing else" {
+  var search = unfinished_among_strays()
+  report = search.report_likeliest(2)
+  search.record(4, :unusable)
+  expect search.report_likeliest(2) == Report { ..report, is_settled: true }
+}
+
+test "that no build has the fault counts as a start" {
+  search = without_strays(10, [(8, 0, 20), (9, 0, 100)])
+  one = search.report_likeliest(1)
+  expect ends(one) == (9, none) and one.confidence.to_fixed(4) == "0.4860"
+  expect one.crash_rate is none and one.is_settled
+
+  two = search.report_likeliest(2)
+  expect ends(two) == (8, none) and two.confidence.to_fixed(4) == "0.5465" and not two.is_settled
+}
+
+test "a size below 1 is refused, and asking changes nothing" {
+  search = unfinished()
+  saved = search.save()
+  for size in [0, -1, Int.min_value()] { expect search.report_likeliest(size) fails :bad_size }
+  for size in [3, 1, 6, 1_000_000] { _ = search.report_likeliest(size) }
+
+  expect search.save() == saved and ends(search.report(0.95)) == (none, 5)
+}
+
+test "builds that never ran aren't told apart to make a range short enough" {
+  var search = without_strays(10, [(1, 0, 20), (5, 5, 0)])
+  search.set_stray_rarity(each(none, 100))
+  if each(false, true) {
+    for build in 2..5 { search.record(build, :unusable) }
+  }
+
+  expect search.report_likeliest(3) fails :no_range_so_short(3)
+  expect ends(search.report_likeliest(each(4, 5))) == (1, 5)
+}
+
+test "with no trials, the only range is everything" {
+  search = Search.new(nightlies(5))
+  expect search.report_likeliest(5) fails :no_range_so_short(5)
+  expect search.report_likeliest(6) == search.report(0.5)
+}
+
+test "one clean run doesn't clear a build to make a range short enough" {
+  var search = without_strays(10, [(2, 0, 1), (4, 0, 1), (5, 5, 0)])
+  search.set_stray_rarity(each(none, 100))
+  expect search.report_likeliest(2) fails :no_range_so_short(2)
+  expect ends(search.report_likeliest(3)) == (2, 5)
+
+  search.record(4, :clean)
+  expect ends(search.report_likeliest(2)) == (4, 5)
+}
+
+test "among strays, one crash alone doesn't give a short range its first bad build" {
+  var search = with_strays(10, [(4, 0, 20), (5, 1, 0)])
+  expect search.report_likeliest(5) fails :no_range_so_short(5)
+  expect ends(search.report_likeliest(6)) == (4, none)
+
+  search.record(6, :crash)
+  expect search.report_likeliest(1) fails :no_range_so_short(1)
+  expect ends(search.report_likeliest(2)) == (4, 6)
+}
+
+test "a build that never crashed isn't the first bad one, even when the dates favor it" {
+  var search = Search.new(builds_on([0, 1000, 1001]))
+  for build in 0..2 { repeat(edit search, build, :clean, 2) }
+  search.record(2, :crash)
+  expect search.chances()[1] > 0.5
+  expect ends(search.report_likeliest(1)) == (1, 2)
+}
+
+// NOTES.md asks the owner about this.
+test "a range that's short enough is reported with its true confidence, however low" {
+  search = with_strays(10, [(1, 0, 20), (5, 20, 20), (9, 20, 20)])
+  report = search.report_likeliest(1)
+  expect ends(report) == (9, none) and report.is_settled and 0.0 < report.confidence < 1e-40
+  expect report.confidence.is_near(search.chances()[10], report.confidence * 1e-12)
+}
+
+test "a start is taken in if there's room, though its chance is too small to show" {
+  search = without_strays(4, [(0, 0, 100), (1, 0, 100), (2, 100, 0)])
+  expect search.report_likeliest(1).confidence == 1.0
+  expect ends(search.report_likeliest(2)) == (0, 2)
+  expect ends(search.report_likeliest(3)) == (none, 2)
+}
+
+fn likeliest(chances: [F64], runs: [Runs], max_starts: Int) -> (Int, Int) {
+  range = likeliest_range(chances, runs, true, max_starts) else panic("a range is short enough")
+  (range.first, range.last)
+}
+
+const tried = Runs { crashes: 2, clean: 2 }
+
+test "a tie goes to fewer starts, and then to the older range" {
+  expect likeliest([0.25; 4], [tried; 3], 2) == (0, 1)
+  expect likeliest([0.125, 0.375, 0.375, 0.125], [tried; 3], 1) == (1, 1)
+  expect likeliest([0.25, 0.25, 0.5], [Runs {}, tried], 2) == (2, 2)
+  expect likeliest([0.5, 0.25, 0.25], [tried, Runs {}], 2) == (0, 0)
+}
+
+test "ranges are told apart by chances that a float's sum would lose" {
+  expect likeliest([1e-300, 1.0, 2e-300], [tried; 2], 2) == (1, 2)
+
+  // Only the two starts in the middle can be a range by themselves.
+  runs = [Runs {}, tried, tried, tried, Runs {}]
+  expect likeliest([0.25, 0.25, 1e-300, 2e-300, 0.25, 0.25], runs, 1) == (3, 3)
+}
+
+test "a chance in units is exactly that chance" (bits: u64) {
+  chance = F64.from_bits(each(0, 1, 1 << 52, 1.0.bits(), bits % 1.0.bits()))
+  expect in_units(chance).divide_to_float(Integer.from_int(1).shl(1074)) == chance
+}
