@@ -88,6 +88,14 @@ inline std::string into_string(nightly_Text text) {
   throw Error(into_string(call<nightly_Text>(nightly_try_Problem_message, &problem)));
 }
 
+inline Report into_report(nightly_ReportOrProblem result) {
+  if (result.kind == nightly_ReportOrProblem_failed) refuse(result.failed);
+
+  const nightly_Report &report = result.ok;
+  return {to_optional(report.last_good), to_optional(report.first_bad), report.confidence,
+          to_optional(report.crash_rate), report.is_settled, report.strays};
+}
+
 }  // namespace detail
 
 // A search can be moved but not copied. Nothing else may use it while `record` or
@@ -166,14 +174,15 @@ class Search {
   }
 
   Report report(double confidence) const {
-    auto result =
-        detail::call<nightly_ReportOrProblem>(nightly_try_Search_report, handle(), confidence);
-    if (result.kind == nightly_ReportOrProblem_failed) detail::refuse(result.failed);
+    return detail::into_report(
+        detail::call<nightly_ReportOrProblem>(nightly_try_Search_report, handle(), confidence));
+  }
 
-    const nightly_Report &report = result.ok;
-    return {detail::to_optional(report.last_good), detail::to_optional(report.first_bad),
-            report.confidence, detail::to_optional(report.crash_rate), report.is_settled,
-            report.strays};
+  // Reports the likeliest range of at most `max_starts` starts, which may be settled however low
+  // its confidence is. It throws if the runs so far can't back up a range that short.
+  Report report_likeliest(int64_t max_starts) const {
+    return detail::into_report(detail::call<nightly_ReportOrProblem>(
+        nightly_try_Search_report_likeliest, handle(), max_starts));
   }
 
   std::optional<Suggestion> next_trial(const std::vector<double> &fetch_minutes,

@@ -114,6 +114,30 @@ static void a_report_counts_the_strays() {
   EXPECT(report.last_good == 0 && report.first_bad == 1 && report.strays == 3);
 }
 
+static void a_range_can_be_asked_for_by_size() {
+  Search search(nightlies(10));
+  const int clean_runs[] = {0, 10, 4, 3, 3, 6};
+  for (int build = 0; build < 6; build++) {
+    for (int run = 0; run < clean_runs[build]; run++) search.record(build, Outcome::clean);
+  }
+  for (int run = 0; run < 2; run++) search.record(5, Outcome::crash);
+  const std::string saved = search.save();
+
+  nightly::Report report = search.report_likeliest(3);
+  EXPECT(report.last_good == 2 && report.first_bad == 5 && !report.is_settled && !report.strays);
+  EXPECT(std::abs(report.confidence - 0.8462) < 5e-5);
+  EXPECT(std::abs(report.crash_rate.value() - 0.1760) < 5e-5);
+  for (int64_t size : {int64_t(6), (int64_t(1) << 32) + 1, INT64_MAX}) {
+    report = search.report_likeliest(size);
+    EXPECT(!report.last_good && report.first_bad == 5 && report.confidence == 1);
+  }
+
+  EXPECT_REFUSED(search.report_likeliest(0), "1 or more starts");
+  EXPECT_REFUSED(search.report_likeliest(-1), "1 or more starts");
+  EXPECT_REFUSED(Search(nightlies(10)).report_likeliest(3), "a range as short as 3 starts");
+  EXPECT(search.save() == saved);
+}
+
 static void extreme_costs_give_the_usual_trial() {
   Search search(nightlies(4));
   EXPECT(search.next_trial({0, 0, 0, 0}, 1).value().build == 1);
@@ -165,6 +189,7 @@ static void threads_can_read_one_search_at_once() {
       for (int round = 0; round < 200; round++) {
         EXPECT(search.chances() == chances && search.report(0.5).confidence == confidence);
         EXPECT(search.next_trial(quotes, 1).value().build == next);
+        EXPECT(search.report_likeliest(10).last_good == 10);
 
         Search own = Search::resume(search.save());
         own.record(number, Outcome::crash);
@@ -210,6 +235,7 @@ int main() {
   a_saved_search_resumes();
   the_stray_rarity_is_kept();
   a_report_counts_the_strays();
+  a_range_can_be_asked_for_by_size();
   extreme_costs_give_the_usual_trial();
   every_argument_reaches_the_library_whole();
   a_report_can_name_build_0();
