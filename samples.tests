@@ -1,10 +1,11 @@
-// Builds and searches for the tests to start from.
+// Builds and searches for the tests to start from, and what they ask of a report's ends.
 
 import time { Date }
 import ./belief { Rarity, StrayRarity }
 import ./builds { Build }
 import ./model { Model }
 import ./nightly { Search }
+import ./range { Report }
 import ./trials { Outcome }
 
 // Returns a build for each of these days, which count from the start of 2026.
@@ -33,6 +34,18 @@ pub fn with_strays(count: Size, runs: [(Int, Int, Int)]) -> Search {
   }
 
   search
+}
+
+pub fn ends(report: Report) -> (Int?, Int?) { (report.last_good, report.first_bad) }
+
+// The rule for the ends among strays, by counting trials. -1 and the number of builds stand for
+// missing ones.
+pub fn has_enough_runs(search: Search, good: Int, bad: Int) -> Bool {
+  clean = search.history().filter(trial => trial.outcome == :clean).map(trial => Int(trial.build))
+  crashed = search.history().filter(trial => trial.outcome == :crash).map(trial => Int(trial.build))
+  (good == -1 or (clean.has(good) and clean.count(build => good <= build < bad) >= 2))
+    and (bad == search.builds().size
+      or (crashed.has(bad) and crashed.count(build => good < build <= bad) >= 2))
 }
 
 // A generated search. It has few builds, so that its trials often name the same one.

@@ -1,8 +1,7 @@
+import ./belief { StrayRarity }
 import ./nightly { Search }
 import ./range { Report }
-import ./samples { builds_on, nightlies, repeat, with_strays }
-
-fn ends(report: Report) -> (Int?, Int?) { (report.last_good, report.first_bad) }
+import ./samples { Case, builds_on, ends, has_enough_runs, nightlies, repeat, with_strays }
 
 fn without_strays(count: Size, runs: [(Int, Int, Int)]) -> Search {
   var search = with_strays(count, runs)
@@ -153,4 +152,75 @@ test "ranges are told apart by chances that a float's sum would lose" {
 test "a chance in units is exactly that chance" (bits: u64) {
   chance = F64.from_bits(each(0, 1, 1 << 52, 1.0.bits(), bits % 1.0.bits()))
   expect in_units(chance).divide_to_float(Integer.from_int(1).shl(1074)) == chance
+}
+
+// Without strays, a range ends at the oldest crash, and so one crash is enough.
+fn may_be_ends(search: Search, good: Int, bad: Int) -> Bool {
+  if search.stray_rarity() is not none { return has_enough_runs(search, good, bad) }
+
+  crashed = search.history().filter(trial => trial.outcome == :crash).map(trial => Int(trial.build))
+  clean = search.history().filter(trial => trial.outcome == :clean).map(trial => Int(trial.build))
+  bad == (crashed.min() else search.builds().size)
+    and (good == -1 or (clean.has(good) and clean.count(build => good <= build < bad) >= 2))
+}
+
+// Most generated searches have a crash in an old build, which would leave few ranges to choose
+// from.
+fn Case.clean_before(self, start: u8) -> Case {
+  var case = copy self
+  for at, trial in @trials {
+    if trial.outcome == :crash and @build(trial.pick) < @build(start) {
+      case.trials[at].outcome = :clean
+    }
+  }
+
+  case
+}
+
+test "the report is the model's, and no range that's short enough is likelier" (
+  generated: Case,
+  start: u8,
+  one_in: StrayRarity,
+) {
+  case = generated.clean_before(each(0, start))
+  stray_rarity: StrayRarity? = each(none, one_in)
+  search = case.search(stray_rarity)
+  model = case.model(stray_rarity)
+  count = search.builds().size
+
+  // This grows with the size, to hold the chance of every range that could be reported.
+  var allowed = List<F64>()
+  for size in 1..=count + 2 {
+    for good in -1..=count - size {
+      if may_be_ends(search, good, good + size) {
+        allowed.push(model.chance_within(good + 1, good + size))
+      }
+    }
+
+    greatest = allowed.max() else {
+      expect search.report_likeliest(size) fails :no_range_so_short(size)
+      continue
+    }
+
+    report = search.report_likeliest(size)
+    (good, bad) = (report.last_good else -1, report.first_bad else count)
+    expect 1 <= bad - good <= size and may_be_ends(search, good, bad)
+    expect report.confidence.is_near(model.chance_within(good + 1, bad), greatest * 1e-9)
+    expect report.confidence.is_near(greatest, greatest * 1e-9) and 0.0 < report.confidence <= 1.0
+
+    expect report.strays == search.runs()[..good + 1].sum(runs => Int(runs.crashes))
+    expect (report.crash_rate is none) == (bad == count)
+    if report.crash_rate is some(rate) { expect rate.is_near(model.mean_rate(), rate * 1e-9) }
+  }
+}
+
+test "a range that `report` gives is no likelier than the likeliest of its size" (
+  case: Case,
+  one_in: StrayRarity,
+  level: u8,
+) {
+  search = case.search(each(none, one_in))
+  report = search.report((F64(level) + 0.5) / 256.0)
+  size = (report.first_bad else search.builds().size) - (report.last_good else -1)
+  expect search.report_likeliest(size).confidence >= report.confidence - 1e-12
 }

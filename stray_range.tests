@@ -1,9 +1,7 @@
 import ./belief { StrayRarity }
 import ./nightly { Search }
 import ./range { Report }
-import ./samples { Case, builds_on, repeat, with_strays }
-
-fn ends(report: Report) -> (Int?, Int?) { (report.last_good, report.first_bad) }
+import ./samples { Case, builds_on, ends, has_enough_runs, repeat, with_strays }
 
 test "a crash on a build that's mostly clean is put down as a stray, until the setting is off" {
   var search = with_strays(10, [(1, 1, 29), (4, 0, 30), (5, 10, 30), (9, 10, 30)])
@@ -104,15 +102,6 @@ test "a tie goes to the greater confidence, and then to the older range" {
   expect range_among_strays([0.125, 0.25, 0.5, 0.125], runs, 0.25).first == 2
   expect range_among_strays([0.125, 0.375, 0.375, 0.125], runs, 0.25).first == 1
   expect range_among_strays([0.25; 4], runs, 0.5) == Range { first: 0, last: 1, confidence: 0.5 }
-}
-
-// The rule for the ends, by counting trials. -1 and the number of builds stand for missing ones.
-fn has_enough_runs(search: Search, good: Int, bad: Int) -> Bool {
-  clean = search.history().filter(trial => trial.outcome == :clean).map(trial => Int(trial.build))
-  crashed = search.history().filter(trial => trial.outcome == :crash).map(trial => Int(trial.build))
-  (good == -1 or (clean.has(good) and clean.count(build => good <= build < bad) >= 2))
-    and (bad == search.builds().size
-      or (crashed.has(bad) and crashed.count(build => good < build <= bad) >= 2))
 }
 
 test "the report is the model's, and no other range would be better" (
