@@ -1,8 +1,8 @@
 // Runs whole searches that allow for stray crashes. `hunt` fails if one doesn't settle.
-#include <ctime>
 #include <numeric>
 #include <tuple>
 
+#include "huge.hpp"
 #include "hunt.hpp"
 #include "tally.hpp"
 
@@ -74,28 +74,6 @@ static void the_confidence_is_exact_on_average() {
     }
     EXPECT(overall.is_as_it_said());
   }
-}
-
-// This goes by the processor's time, which other work on the machine hardly changes.
-template <class Call>
-static auto within_two_seconds(const char *name, Call call) {
-  std::clock_t began = std::clock();
-  auto answer = call();
-  double seconds = double(std::clock() - began) / CLOCKS_PER_SEC;
-  std::printf("%s: %.2f s\n", name, seconds);
-  EXPECT(seconds < 2);
-  return answer;
-}
-
-// Ten trials of each of 100,000 builds.
-static Search huge_search(Archive &archive, int stray_rarity, int64_t rarity) {
-  std::mt19937 random(3);
-  archive.stray_rate = 1.0 / stray_rarity;
-  Search search = allowing_for_strays(archive.size, stray_rarity, rarity);
-  for (int64_t trial = 0; trial < 1000000; trial++) {
-    search.record(trial % archive.size, archive.run(trial % archive.size, random));
-  }
-  return search;
 }
 
 // With the faint fault, nearly every build could be either end of a very wide range.

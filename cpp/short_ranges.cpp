@@ -1,0 +1,75 @@
+// Tests ranges that are asked for by size: their confidence in unfinished hunts, and their speed.
+#include <numeric>
+#include <tuple>
+
+#include "huge.hpp"
+#include "tally.hpp"
+
+using nightly::Search;
+
+// Returns nothing if the runs can't back up a range that short.
+static std::optional<nightly::Report> likeliest(const Search &search, int64_t max_starts) {
+  try {
+    return search.report_likeliest(max_starts);
+  } catch (const nightly::Error &error) {
+    EXPECT(std::string(error.what()).find("a range as short as") != std::string::npos);
+    return std::nullopt;
+  }
+}
+
+// Over faults drawn as they're weighed, too few wrong ranges fail, as too many do.
+static void the_confidence_is_exact_on_average(std::optional<int64_t> stray_rarity, int trials) {
+  const int count = 12, rarity = 20;
+  std::vector<int> days(count);
+  std::iota(days.begin(), days.end(), 0);
+
+  std::mt19937 random(4);
+  std::pair<int, Tally> tallies[] = {{1, {}}, {3, {}}, {6, {}}};
+  for (int round = 0; round < 2000; round++) {
+    Archive archive{count, draw_start(days, random), draw_rate(rarity, random)};
+    archive.broken.insert(random() % count);
+    archive.stray_rate = stray_rarity ? 1.0 / *stray_rarity : 0;
+    Search search(nightlies(count), rarity);
+    search.set_stray_rarity(stray_rarity);
+    for (int trial = 0; trial < trials; trial++) {
+      int64_t build = search.next_trial(archive.quotes(), archive.run_minutes).value().build;
+      search.record(build, archive.run(build, random));
+    }
+
+    for (auto &[size, tally] : tallies) {
+      if (auto report = likeliest(search, size)) tally.add(*report, archive.first_faulty);
+    }
+  }
+
+  for (const auto &[size, tally] : tallies) {
+    std::printf("at most %d starts after %d trials: %d of %d wrong, %.1f expected\n", size, trials,
+                tally.wrong, tally.hunts, tally.expected_wrong);
+    EXPECT(tally.hunts >= 100 && tally.is_as_it_said());
+  }
+}
+
+// With the faint fault, nearly every build could be either end, and no chance is negligible.
+static void a_huge_search_is_quick_at_any_size() {
+  const std::tuple<double, std::optional<int64_t>, int64_t> settings[] = {
+      {0.5, std::nullopt, 200}, {0.5, 100, 200}, {0.005, 2, 200}, {0.5, 2, INT64_MAX}};
+  for (auto [crash_rate, stray_rarity, rarity] : settings) {
+    Archive archive{100000, 61234, crash_rate};
+    Search search = huge_search(archive, stray_rarity, rarity);
+    std::vector<double> chances = search.chances();
+    for (int64_t size : {1L, 3L, 1000L, 50000L, 100001L, INT64_MAX}) {
+      auto report = within_two_seconds("by size", [&] { return search.report_likeliest(size); });
+      int64_t first = report.last_good.value_or(-1) + 1, last = report.first_bad.value_or(100000);
+      double inside = std::accumulate(&chances[first], &chances[last] + 1, 0.0);
+      EXPECT(last - first < size && std::abs(report.confidence - inside) <= inside * 1e-9);
+      EXPECT(size < 50000 || includes(report, 61234));
+    }
+  }
+}
+
+int main() {
+  for (int trials : {15, 40}) {
+    the_confidence_is_exact_on_average(std::nullopt, trials);
+    the_confidence_is_exact_on_average(30, trials);
+  }
+  a_huge_search_is_quick_at_any_size();
+}
