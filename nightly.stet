@@ -120,58 +120,11 @@ export fn Search.report(self, confidence: F64) -> Report fails Problem {
     }
   }
 
-  // The range ends at a build that has crashed, and begins after one that ran clean.
-  claim if succeeds and result.first_bad is some(bad) { times(@trials, bad, :crash) >= 1 }
-  claim if succeeds and result.last_good is some(good) { times(@trials, good, :clean) >= 1 }
-
-  // Without strays, it ends at the oldest crash. With them, one crash alone blames no build.
-  claim if succeeds and @stray_rarity is none {
-    every build in 0..(result.first_bad else @builds.size) { times(@trials, build, :crash) == 0 }
-  }
-
-  claim if succeeds and @stray_rarity is not none and result.first_bad is some(bad) {
-    times(@trials, bad, :crash) >= 2
-      or any older in (result.last_good else -1) + 1..bad { times(@trials, older, :crash) >= 1 }
-  }
-
-  // The strays are the crashes of the builds that it clears.
   claim if succeeds {
-    result.strays == @trials.count(
-      trial => trial.outcome == :crash and trial.build <= (result.last_good else -1)
-    )
+    @has_runs_for_ends(result) and @keeps_builds_together(result)
   }
 
-  claim if succeeds and @stray_rarity is none { result.strays == 0 }
-
-  // There's a crash rate exactly when there's a first bad build.
-  claim if succeeds { (result.crash_rate is none) == (result.first_bad is none) }
-  claim if succeeds and result.crash_rate is some(rate) { not rate > 0.95 }
-
-  // It's settled when there's nothing left to try between those two.
-  claim if succeeds {
-    result.is_settled
-      == every build in (result.last_good else -1) + 1..(result.first_bad else @builds.size) {
-        not is_usable(@trials, build)
-      }
-  }
-
-  // A build that has never run is never told apart from the next one.
-  claim if succeeds {
-    every build in 0..@builds.size {
-      if times(@trials, build, :crash) + times(@trials, build, :clean) == 0 {
-        result.includes(build) == result.includes(build + 1)
-      }
-    }
-  }
-
-  // No build is cleared by one clean run, or if it's as new as the first bad one.
-  claim if succeeds and result.last_good is some(good) {
-    good < (result.first_bad else @builds.size)
-      and (times(@trials, good, :clean) >= 2
-        or any newer in good + 1..(result.first_bad else @builds.size) {
-          times(@trials, newer, :clean) >= 1
-        })
-  }
+  claim if succeeds { @agrees_with_ends(result) }
 
   if not 0.0 < confidence < 1.0 { fail :bad_confidence }
   runs = @runs()
@@ -196,6 +149,54 @@ export fn Search.report_likeliest(self, max_starts: Int) -> Report fails Problem
     else fail :no_range_so_short(max_starts)
 
   report_on(range, starts, usable_builds(@trials, @builds.size), @trials)
+}
+
+// This and the next two hold of every report, whether it's asked for by confidence or by size.
+spec fn Search.has_runs_for_ends(self, report: Report) -> Bool {
+  (good, bad) = (report.last_good else -1, report.first_bad else @builds.size)
+
+  // The range begins after a build that ran clean. No build is cleared by one clean run, or if it's
+  // as new as the first bad one.
+  is_good_backed_up = report.last_good is none
+    or (good < bad
+      and times(@trials, good, :clean) >= 1
+      and (times(@trials, good, :clean) >= 2
+        or any newer in good + 1..bad { times(@trials, newer, :clean) >= 1 }))
+
+  // It ends at a build that has crashed. Without strays, that's the oldest crash. With them, one
+  // crash alone blames no build.
+  is_bad_backed_up = (report.first_bad is none or times(@trials, bad, :crash) >= 1)
+    and if @stray_rarity is none {
+      every build in 0..bad { times(@trials, build, :crash) == 0 }
+    } else {
+      report.first_bad is none
+        or times(@trials, bad, :crash) >= 2
+        or any older in good + 1..bad { times(@trials, older, :crash) >= 1 }
+    }
+
+  is_good_backed_up and is_bad_backed_up
+}
+
+// A build that has never run is never told apart from the next one.
+spec fn Search.keeps_builds_together(self, report: Report) -> Bool {
+  every build in 0..@builds.size {
+    if times(@trials, build, :crash) + times(@trials, build, :clean) == 0 {
+      report.includes(build) == report.includes(build + 1)
+    }
+  }
+}
+
+spec fn Search.agrees_with_ends(self, report: Report) -> Bool {
+  (good, bad) = (report.last_good else -1, report.first_bad else @builds.size)
+
+  // The strays are the crashes of the builds that it clears.
+  report.strays == @trials.count(trial => trial.outcome == :crash and trial.build <= good)
+    and (@stray_rarity is not none or report.strays == 0)
+    // There's a crash rate exactly when there's a first bad build.
+    and (report.crash_rate is none) == (report.first_bad is none)
+    and not (report.crash_rate is some(rate) and rate > 0.95)
+    // It's settled when there's nothing left to try between the ends.
+    and report.is_settled == every build in good + 1..bad { not is_usable(@trials, build) }
 }
 
 // Suggests the trial with the most expected information per minute, or none if no build is usable.
