@@ -10,7 +10,7 @@ import ./builds { Build, can_be_searched, find_problem }
 import ./choice { Suggestion, all_plans, best_plan, is_best }
 import ./problems { Problem }
 import ./range { Report, range_to_first_crash, report_on }
-import ./short_range { likeliest_range }
+import ./short_range { any_is_allowed, is_likeliest, likeliest_range }
 import ./stray_range { is_best_range, range_among_strays }
 import ./trials { Outcome, Runs, Trial, all_within, is_usable, runs_by_build, times, usable_builds }
 
@@ -142,6 +142,23 @@ export fn Search.report(self, confidence: F64) -> Report fails Problem {
 // may be settled long before the search is over. Its ends need the same runs as those of `report`,
 // and the call is refused if no range that's short enough has them.
 export fn Search.report_likeliest(self, max_starts: Int) -> Report fails Problem {
+  claim succeeds == any_is_allowed(@runs(), @stray_rarity is not none, max_starts)
+  claim if max_starts > @builds.size { succeeds }
+  claim if succeeds {
+    1 <= (result.first_bad else @builds.size) - (result.last_good else -1) <= max_starts
+  }
+
+  claim if succeeds {
+    range = result.range(@builds.size)
+    is_likeliest(range, @chances(), @runs(), @stray_rarity is not none, max_starts)
+  }
+
+  claim if succeeds {
+    @has_runs_for_ends(result) and @keeps_builds_together(result)
+  }
+
+  claim if succeeds { @agrees_with_ends(result) }
+
   if max_starts < 1 { fail :bad_size }
   runs = @runs()
   starts = weigh(@builds, runs, @rarity, @stray_rarity)

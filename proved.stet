@@ -29,6 +29,25 @@ pub fn unusable_is_no_evidence(search: Search, build: Int, confidence: F64) -> P
   )
 }
 
+// Nor does it move a range that's asked for by size, or decide whether there is one.
+pub fn unusable_moves_no_short_range(search: Search, build: Int, size: Int) -> ProofOnly<Bool> {
+  claim succeeds == (0 <= build < search.builds().size)
+  claim if succeeds { result }
+
+  var later = copy search
+  later.record(build, :unusable)
+  prove later.runs() == search.runs()
+
+  before: Report? = search.report_likeliest(size) catch _ { none }
+  after: Report? = later.report_likeliest(size) catch _ { none }
+  proof_only(
+    match (before, after) {
+      (some(was), some(now)) => identical(now, Report { ..was, is_settled: now.is_settled })
+      else => before is none and after is none
+    }
+  )
+}
+
 // Every start that was possible before a clean run is still possible after it.
 pub fn clean_run_rules_nothing_out(search: Search, build: Int) -> ProofOnly<Bool> {
   claim succeeds == (0 <= build < search.builds().size)

@@ -106,7 +106,7 @@ pub spec fn chance_before(chances: [F64], start: Int) -> F64 {
 
 // The build ran clean, and has a second clean run to back that up, either its own or that of a
 // newer build from before the first crash.
-spec fn is_vouched_for(runs: [Runs], build: Int) -> Bool {
+pub spec fn is_vouched_for(runs: [Runs], build: Int) -> Bool {
   0 <= build < runs.size
     and runs[build].clean >= 1
     and (runs[build].clean >= 2

@@ -1,9 +1,9 @@
 // Finds the likeliest range that has no more than a given number of starts.
 
-import big { Integer }
+import big { Integer, power }
 import ./belief { last_start }
-import ./range { Range }
-import ./stray_range { past_newest }
+import ./range { Range, is_vouched_for }
+import ./stray_range { is_backed_up, past_newest }
 import ./trials { Runs }
 
 // Returns the range with the greatest total chance, of those that are short enough and have runs to
@@ -15,11 +15,30 @@ pub fn likeliest_range(
   max_starts: Int,
 ) -> Range? {
   proved require chances.size == runs.size + 1
+  proved require every start, chance in chances {
+    if allows_strays or start <= last_start(runs) { chance > 0.0 }
+  }
+
+  claim (result is none) == not any_is_allowed(runs, allows_strays, max_starts)
+  claim if result is some(range) {
+    is_likeliest(range, chances, runs, allows_strays, max_starts)
+  }
 
   // Totals are exact, since floats would tie all the ranges that are nearly sure, or very unlikely.
   before = exact_totals(chances)
   var best: Span? = none, best_total = Integer.from_int(0)
-  for span in widest_spans(runs, allows_strays, max_starts) {
+  spans = widest_spans(runs, allows_strays, max_starts)
+  for at, span in spans {
+    invariant (best is none) == (at == 0)
+    invariant if best is some(leader) {
+      is_allowed(leader.first, leader.last, runs, allows_strays, max_starts)
+        and best_total.value() == total_within(chances, leader.first, leader.last)
+        and (every later in at..spans.size { leader.last < spans[later].last })
+        and every earlier in 0..at {
+          not beats(spans[earlier].first, spans[earlier].last, leader.first, leader.last, chances)
+        }
+    }
+
     total = before[span.last + 1].sub(before[span.first])
     order = total.compare(best_total)
 
@@ -29,6 +48,15 @@ pub fn likeliest_range(
     }
 
     (best, best_total) = (span, total)
+  }
+
+  // Any other range lies inside one of the spans, and so is less likely than that.
+  prove every span in spans {
+    every first in span.first + 1..=span.last {
+      total_before(chances, span.first) < total_before(chances, first)
+    }
+  } by {
+    totals_rise(chances, span.first, span.last)
   }
 
   Span { first, last } = try best
@@ -43,13 +71,37 @@ fn Span.size(self) -> Int { @last - @first + 1 }
 // Returns the widest range that's allowed to end at each start, where there is one, oldest first.
 // Each start in it has some chance, so a narrower range with the same end is less likely.
 fn widest_spans(runs: [Runs], allows_strays: Bool, max_starts: Int) -> List<Span> {
+  claim every span in result {
+    is_allowed(span.first, span.last, runs, allows_strays, max_starts)
+  }
+
+  claim is_oldest_first(result)
+  claim covers(result, runs.size + 1, runs, allows_strays, max_starts)
+
   past_clean = past_newest(runs.map(build => build.clean > 0))
   past_crash = past_newest(runs.map(build => build.crashes > 0))
   oldest_crash = last_start(runs)
 
   var spans = List<Span>(), first: Size = 0
   for last in 0..runs.size + 1 {
+    invariant first <= last
+    invariant every older in 0..first {
+      last - older >= max_starts or not can_begin_at(older, runs)
+    }
+
+    invariant every span in spans {
+      span.last < last and is_allowed(span.first, span.last, runs, allows_strays, max_starts)
+    }
+
+    invariant is_oldest_first(spans)
+    invariant covers(spans, last, runs, allows_strays, max_starts)
+
     while first <= last and (last - first >= max_starts or not can_begin_at(first, runs)) {
+      invariant first <= last + 1
+      invariant every older in 0..first {
+        last - older >= max_starts or not can_begin_at(older, runs)
+      }
+
       first += 1
     }
 
@@ -87,6 +139,9 @@ fn share_within(chances: [F64], first: Size, last: Size) -> F64 {
 
 // Returns the total of the chances before each start, and then of them all.
 fn exact_totals(chances: [F64]) -> List<Integer> {
+  claim result.size == chances.size + 1
+  claim every start, total in result { total.value() == total_before(chances, start) }
+
   var totals = List.filled(chances.size + 1, Integer.from_int(0))
   for start, chance in chances { totals[start + 1] = totals[start].add(in_units(chance)) }
 
@@ -95,8 +150,109 @@ fn exact_totals(chances: [F64]) -> List<Integer> {
 
 // Returns a chance as a whole number of the smallest floats, which loses nothing.
 fn in_units(chance: F64) -> Integer {
+  claim result.value() == units(chance)
+
   exponent = Int(chance.bits() >> 52)
   fraction = Int(chance.bits() & ((1 << 52) - 1))
   if exponent == 0 { return Integer.from_int(fraction) }
   Integer.from_int(fraction + (1 << 52)).shl(exponent - 1)
+}
+
+// The range is allowed, no other that's allowed beats it, and it has the confidence of its starts.
+pub spec fn is_likeliest(
+  range: Range,
+  chances: [F64],
+  runs: [Runs],
+  allows_strays: Bool,
+  max_starts: Int,
+) -> Bool {
+  is_allowed(range.first, range.last, runs, allows_strays, max_starts)
+    and range.last < chances.size
+    and identical(range.confidence, chances[range.first..=range.last].sum() / chances.sum())
+    and every last in 0..=runs.size {
+      every first in 0..=last {
+        not (is_allowed(first, last, runs, allows_strays, max_starts)
+          and beats(first, last, range.first, range.last, chances))
+      }
+    }
+}
+
+pub spec fn any_is_allowed(runs: [Runs], allows_strays: Bool, max_starts: Int) -> Bool {
+  any last in 0..=runs.size {
+    any first in 0..=last { is_allowed(first, last, runs, allows_strays, max_starts) }
+  }
+}
+
+// The range is short enough, and has ends that a range of some confidence could have.
+spec fn is_allowed(
+  first: Int,
+  last: Int,
+  runs: [Runs],
+  allows_strays: Bool,
+  max_starts: Int,
+) -> Bool {
+  0 <= first <= last <= runs.size
+    and last - first + 1 <= max_starts
+    and if allows_strays {
+      is_backed_up(first, last, runs)
+    } else {
+      last == last_start(runs) and (first == 0 or is_vouched_for(runs, first - 1))
+    }
+}
+
+// The greater chance wins, then fewer starts, and then the older range.
+spec fn beats(first: Int, last: Int, other_first: Int, other_last: Int, chances: [F64]) -> Bool {
+  lead = total_within(chances, first, last) - total_within(chances, other_first, other_last)
+  extra_starts = (last - first) - (other_last - other_first)
+  lead > 0 or (lead == 0 and (extra_starts < 0 or (extra_starts == 0 and first < other_first)))
+}
+
+spec fn is_oldest_first(spans: [Span]) -> Bool {
+  every later in 0..spans.size {
+    every earlier in 0..later { spans[earlier].last < spans[later].last }
+  }
+}
+
+// Each allowed range that ends before the start `limit` is inside a span that has the same end.
+spec fn covers(
+  spans: [Span],
+  limit: Int,
+  runs: [Runs],
+  allows_strays: Bool,
+  max_starts: Int,
+) -> Bool {
+  every last in 0..limit {
+    every first in 0..=last {
+      if is_allowed(first, last, runs, allows_strays, max_starts) {
+        any span in spans { span.last == last and span.first <= first }
+      }
+    }
+  }
+}
+
+spec fn total_within(chances: [F64], first: Int, last: Int) -> Int {
+  total_before(chances, last + 1) - total_before(chances, first)
+}
+
+spec fn total_before(chances: [F64], start: Int) -> Int {
+  if not 1 <= start <= chances.size { return 0 }
+  total_before(chances, start - 1) + units(chances[start - 1])
+}
+
+proof fn totals_rise(chances: [F64], first: Int, last: Int) {
+  require 0 <= first <= last < chances.size, chances[first] > 0.0
+
+  claim every later in first + 1..=last {
+    total_before(chances, first) < total_before(chances, later)
+  }
+
+  if first < last { totals_rise(chances, first, last - 1) }
+}
+
+// A float that isn't negative is this many times 2 to the power -1074, by IEEE 754.
+spec fn units(chance: F64) -> Int {
+  claim result >= 0 and (result > 0 or not chance > 0.0)
+
+  (exponent, fraction) = (Int(chance.bits()) / (1 << 52), Int(chance.bits()) % (1 << 52))
+  if exponent == 0 { fraction } else { ((1 << 52) + fraction) * power(2, exponent - 1) }
 }

@@ -150,7 +150,7 @@ pub fn past_newest(is_marked: [Bool]) -> List<Size> {
   starts
 }
 
-spec fn is_past_newest(starts: [Size], is_marked: [Bool]) -> Bool {
+pub spec fn is_past_newest(starts: [Size], is_marked: [Bool]) -> Bool {
   starts.size == is_marked.size + 1 and every start, past in starts {
     past <= start
       and (past == 0 or is_marked[past - 1])
@@ -179,7 +179,7 @@ spec fn qualifies(first: Int, last: Int, chances: [F64], runs: [Runs], wanted: F
 }
 
 // Each end is missing, or has a run of its kind, and a second of its own or from between the ends.
-spec fn is_backed_up(first: Int, last: Int, runs: [Runs]) -> Bool {
+pub spec fn is_backed_up(first: Int, last: Int, runs: [Runs]) -> Bool {
   0 <= first <= last <= runs.size
     and (first == 0
       or runs[first - 1].clean >= 2
