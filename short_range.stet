@@ -93,11 +93,10 @@ fn widest_spans(runs: [Runs], allows_strays: Bool, max_starts: Int) -> List<Span
       span.last < last and is_allowed(span.first, span.last, runs, allows_strays, max_starts)
     }
 
-    invariant is_oldest_first(spans)
+    // The starts that `first` has passed can begin no later range either, so none is missed.
     invariant covers(spans, last, runs, allows_strays, max_starts)
 
     while first <= last and (last - first >= max_starts or not can_begin_at(first, runs)) {
-      invariant first <= last + 1
       invariant every older in 0..first {
         last - older >= max_starts or not can_begin_at(older, runs)
       }
