@@ -69,6 +69,7 @@ nightly::Report hunt() {
 | `record(build, outcome)` | Records a trial of any build, suggested or not. |
 | `set_stray_rarity(N)`, `stray_rarity()` | Set and read the allowance for a stray crash in one run in N, from 2 to 1,000,000. It's off at first, and `std::nullopt` turns it off. It can be changed at any time, and applies to earlier trials too. |
 | `report(confidence)` | Says that the fault began after `last_good` and no later than `first_bad`. With no `last_good` it may be older than every build, and with no `first_bad` it may be in none. `is_settled` means that no usable build is left between them. `strays` counts the crashes of `last_good` and older builds. `crash_rate` is the fault's own, and comes with a `first_bad`. |
+| `report_likeliest(K)` | Gives the same kind of report on the likeliest range of at most K starts, however low its confidence is (see below). |
 | `chances()` | Gives each build's chance of being the first bad one, and last the chance that none is. |
 | `save()`, `Search::resume(text)` | Write and read the builds, the settings and every trial, as JSON. |
 | `builds()`, `history()`, `runs()` | Give the builds, the trials in order, and each build's crashes and clean runs. |
@@ -86,6 +87,37 @@ memory throws one too, with the message "Memory".
 With ten years of nightlies, a suggestion takes about 3 ms. With 100,000 builds and a million trials,
 it takes 0.2 to 0.3 s, in a process of about 110 MB, and a report takes 0.1 s. That's with strays or
 without. With strays and the largest `rarity`, a suggestion takes up to 1.5 s.
+
+## When there's no time to finish
+
+To ask "which three nightlies are likeliest, and how likely?", ask by size:
+
+```cpp
+try {
+  nightly::Report best = search.report_likeliest(3);
+  // Perhaps last good 2 and first bad 5, so builds 3, 4 and 5, with a confidence of 0.85.
+  std::cout << "The chance that this range is right: " << best.confidence << "\n";
+} catch (const nightly::Error &error) {
+  std::cout << error.what() << "\n";  // the runs so far can't back up a range as short as 3 starts
+}
+```
+
+K counts *starts*, the places where the fault may have begun. Each build is one, the oldest standing
+for "in or before the oldest build", and "in no build" is one more. K may be any number from 1 up.
+The range with the greatest total chance is reported. Ties go to fewer starts, and then to the older
+range.
+
+- **Such a range can be settled while its confidence is still low, so it's no reason to end a hunt.**
+  `is_settled` only says that no usable build is left between the ends, which is always so with a K
+  of 1. End a hunt by `report(0.95).is_settled`, and always pass on a short range with its confidence.
+- **The request is refused if the runs can't back up any range that short.** The ends need the same
+  runs as those of `report`, so builds that never ran aren't told apart, and one clean run clears
+  none. Ask for a larger K, or run more builds. A K above the number of builds is never refused.
+- **With strays, the confidence can be nearly 0.** If the likely builds haven't been told apart yet,
+  the only range that's short enough may be far from them, or be "in no build". Try a larger K.
+
+Among 100,000 builds with a million trials it takes about 0.1 s whatever K is, or 0.35 s at the
+largest `rarity`.
 
 ## How far to trust the confidence
 
@@ -161,7 +193,7 @@ minutes and runs of 1:
 ## What's proved
 
 These are about the Stet library, and hold for every call that returns. They hold with strays or
-without, unless they say otherwise.
+without, and for a range that's asked for by confidence or by size, unless they say otherwise.
 
 - **One clean run never rules a build out.** A build's chance is zero only if an older build has
   crashed, and strays aren't allowed for. The range leaves out older builds only after two clean
@@ -175,9 +207,14 @@ without, unless they say otherwise.
   which without strays is the oldest that did, and begins after one that ran clean. A build that has
   never run is inside or outside the range together with the next one. It's settled exactly when no
   usable build is between its ends.
-- **The range is the narrowest** that those rules allow at the confidence asked for. Its confidence
-  is 1 less the `chances()` that it leaves out. With strays, ties go to the greater confidence, and
-  then to the older range. The sizes of the chances are only tested.
+- **The range of `report` is the narrowest** that those rules allow at the confidence asked for. Its
+  confidence is 1 less the `chances()` that it leaves out. With strays, ties go to the greater
+  confidence, and then to the older range. The sizes of the chances are only tested.
+- **The range of `report_likeliest` has at most K starts, and is the likeliest** such range that those
+  rules allow, by the exact total of its `chances()`. Ties go to fewer starts, and then to the older
+  range. It's refused exactly when there's no such range, and never if K is above the number of
+  builds. Its confidence is the sum of the `chances()` inside it, over the sum of them all. That the
+  latter is 1, within rounding, is only tested. Asking can't change the search, which it only reads.
 - **A report's `strays` are the crashes of `last_good` and older builds,** and 0 with the setting
   off.
 - **The setting takes every N from 2 to 1,000,000, and refuses the rest.** It alters no trial, and
@@ -215,10 +252,13 @@ as it's read.
 - The same with strays that come as often as stated, with N from 2 to 1,000,000, among 1 to 28
   nightlies. The tests also repeat 500 hunts for five of the rows for a 20% fault. The other rows
   were measured once.
+- That the confidence of a range that's asked for by size is right on average. That's tested with a K
+  of 1, 3 and 6, after 15 and 40 trials among 12 nightlies, with strays and without.
 - That following the suggestions settles the range, for rarities up to 1,000 and ordinary costs. With
   strays, that's tested only in those hunts.
 - That with strays, a report or a suggestion among 100,000 builds and a million trials takes under
-  two seconds.
+  two seconds. So does a range that's asked for by size, with strays or without, at six sizes from 1
+  to the largest.
 - That a malformed history is refused, that one from before strays resumes with them off, and that
   `history()` gives every trial.
 - The C++ wrapper, including several threads that read one search.
