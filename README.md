@@ -107,9 +107,10 @@ for "in or before the oldest build", and "in no build" is one more. K may be any
 The range with the greatest total chance is reported. Ties go to fewer starts, and then to the older
 range.
 
-- **Such a range can be settled while its confidence is still low, so it's no reason to end a hunt.**
-  `is_settled` only says that no usable build is left between the ends, which is always so with a K
-  of 1. End a hunt by `report(0.95).is_settled`, and always pass on a short range with its confidence.
+- **Such a range can be settled while its confidence is still low, so it's no reason to end a
+  hunt.** `is_settled` only says that no usable build is left between the ends, which is always so
+  with a K of 1. End a hunt by `report(0.95).is_settled`, and always pass on a short range with its
+  confidence.
 - **The request is refused if the runs can't back up any range that short.** The ends need the same
   runs as those of `report`, so builds that never ran aren't told apart, and one clean run clears
   none. Ask for a larger K, or run more builds. A K above the number of builds is never refused.
@@ -210,11 +211,12 @@ without, and for a range that's asked for by confidence or by size, unless they 
 - **The range of `report` is the narrowest** that those rules allow at the confidence asked for. Its
   confidence is 1 less the `chances()` that it leaves out. With strays, ties go to the greater
   confidence, and then to the older range. The sizes of the chances are only tested.
-- **The range of `report_likeliest` has at most K starts, and is the likeliest** such range that those
-  rules allow, by the exact total of its `chances()`. Ties go to fewer starts, and then to the older
-  range. It's refused exactly when there's no such range, and never if K is above the number of
-  builds. Its confidence is the sum of the `chances()` inside it, over the sum of them all. That the
-  latter is 1, within rounding, is only tested. Asking can't change the search, which it only reads.
+- **The range of `report_likeliest` has at most K starts, and is the likeliest** such range that
+  those rules allow, by the exact total of its `chances()`. Ties go to fewer starts, and then to the
+  older range. It's refused exactly when there's no such range, and never if K is above the number
+  of builds. Its confidence is the sum of the `chances()` inside it, over the sum of them all. That
+  the latter is 1, within rounding, is only tested. Asking can't change the search, which it only
+  reads.
 - **A report's `strays` are the crashes of `last_good` and older builds,** and 0 with the setting
   off.
 - **The setting takes every N from 2 to 1,000,000, and refuses the rest.** It alters no trial, and
@@ -252,8 +254,8 @@ as it's read.
 - The same with strays that come as often as stated, with N from 2 to 1,000,000, among 1 to 28
   nightlies. The tests also repeat 500 hunts for five of the rows for a 20% fault. The other rows
   were measured once.
-- That the confidence of a range that's asked for by size is right on average. That's tested with a K
-  of 1, 3 and 6, after 15 and 40 trials among 12 nightlies, with strays and without.
+- That the confidence of a range that's asked for by size is right on average. That's tested with a
+  K of 1, 3 and 6, after 15 and 40 trials among 12 nightlies, with strays and without.
 - That following the suggestions settles the range, for rarities up to 1,000 and ordinary costs. With
   strays, that's tested only in those hunts.
 - That with strays, a report or a suggestion among 100,000 builds and a million trials takes under
