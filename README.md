@@ -193,45 +193,59 @@ minutes and runs of 1:
 
 ## What's proved
 
-These are about the Stet library, and hold for every call that returns. They hold with strays or
-without, and for a range that's asked for by confidence or by size, unless they say otherwise.
+These are about the Stet library, not the C++ wrapper or the launcher, and hold for every call that
+returns. They hold with strays or without, and for a range that's asked for by confidence or by size,
+unless they say otherwise.
+
+**The sizes of the chances, of the crash rate and of a plan's score are only tested.** So it's proved
+that a range or a trial is the best by the library's own numbers. It isn't proved that those numbers
+are right, that the confidence is honest, or that a rare crash gets the many clean runs that it needs.
+
+The evidence:
 
 - **One clean run never rules a build out.** A build's chance is zero only if an older build has
-  crashed, and strays aren't allowed for. The range leaves out older builds only after two clean
-  runs, of `last_good` or of builds between it and `first_bad`. A rare crash needs many more than
-  two. How many depends on the sizes of the chances, which are only tested.
-- **With strays, no crash rules out any start, and one crash alone gives no first bad build.** That
-  takes two, of `first_bad` or of builds between it and `last_good`.
+  crashed, and strays aren't allowed for. Otherwise it's above zero, though it may be tiny.
+- **With strays, no crash rules out any start.**
 - **An unusable build is no evidence.** Reporting one changes no chance, and nothing in the report
   but whether it's settled.
-- **The range never separates builds that weren't tested apart.** It ends at a build that crashed,
-  which without strays is the oldest that did, and begins after one that ran clean. A build that has
-  never run is inside or outside the range together with the next one. It's settled exactly when no
-  usable build is between its ends.
-- **The range of `report` is the narrowest** that those rules allow at the confidence asked for. Its
+
+The range:
+
+- **Runs back up each end that it has.** `last_good` has run clean, and there's a second clean run,
+  of that build or of one between the ends. `first_bad` has crashed, and without strays it's the
+  oldest build that did. With strays there's a second crash, of that build or of one between the ends.
+- **It never separates builds that weren't tested apart.** A build that has never run is inside or
+  outside the range together with the next one.
+- **It's settled exactly when no usable build is between its ends.**
+- **`report` gives the narrowest range that has such ends and the confidence asked for.** Its
   confidence is 1 less the `chances()` that it leaves out. With strays, ties go to the greater
-  confidence, and then to the older range. The sizes of the chances are only tested.
-- **The range of `report_likeliest` has at most K starts, and is the likeliest** such range that
-  those rules allow, by the exact total of its `chances()`. Ties go to fewer starts, and then to the
-  older range. It's refused exactly when there's no such range, and never if K is above the number
-  of builds. Its confidence is the sum of the `chances()` inside it, over the sum of them all. That
-  the latter is 1, within rounding, is only tested. Asking can't change the search, which it only
-  reads.
+  confidence, and then to the older range.
+- **`report_likeliest` gives the likeliest range that has such ends and at most K starts.** A far
+  likelier range is passed over if runs don't back up its ends. Ties go to fewer starts, and then to
+  the older range. Its confidence is its share of all the `chances()`. The request is refused exactly
+  when no range qualifies, and never if K is above the number of builds.
+- **Asking for a report changes nothing** in the search.
 - **A report's `strays` are the crashes of `last_good` and older builds,** and 0 with the setting
   off.
-- **The setting takes every N from 2 to 1,000,000, and refuses the rest.** It alters no trial, and
-  putting the old setting back gives the same search as before.
+- **A report has a crash rate exactly when it has a first bad build.** The rate is never above 95%.
+  The list of possible rates goes from 95% down to one in `rarity`, however large that is.
+
+The next trial:
+
+- **An unusable build is never suggested,** and there's a suggestion whenever a build is usable.
+- **No usable build's plan scores higher than the suggested one.** A *plan* runs one build until it
+  crashes, at most 1, 2, 4 and so on times. Every build has such plans up to `rarity` runs, or with
+  strays up to 64 times N if that's less. Equal scores go to the shorter plan, and then to the older
+  build. That a score measures information per minute is only tested.
+
+The search:
+
 - **Trial counts survive exactly.** The counts are those of the trials recorded, and whatever is
   saved resumes as the same search, with the same N. Storing the text is the launcher's job.
-- **An unusable build is never suggested,** and there's a suggestion whenever a build is usable.
-- **No usable build's plan scores higher than the suggested one.** Every build has plans for 1, 2, 4
-  and so on runs, up to `rarity`, or with strays up to 64 times N if that's less. Equal scores go to
-  the shorter plan, and then to the older build. That a score measures information per minute is only
-  tested.
+- **`set_stray_rarity` takes every N from 2 to 1,000,000, and refuses the rest.** It alters no trial,
+  and putting the old setting back gives the same search as before.
 - **A search's builds are in date order, and no two share a name,** also after resuming. A new search
   accepts every such list that isn't empty, with any `rarity` from 2 up.
-- **The list of crash rates** goes from 95% down to one in `rarity`, however large that is. A rate is
-  reported exactly when there's a first bad build, and is never above 95%. Its size is only tested.
 - **No call panics,** as by an overflow or a bad index. Running out of memory isn't covered, and it
   isn't proved that every call ends.
 
