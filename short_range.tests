@@ -120,6 +120,55 @@ test "a range that's short enough is reported with its true confidence, however 
   expect report.confidence.is_near(search.chances()[10], report.confidence * 1e-12)
 }
 
+// Builds 2 to 5 each have a quarter of the chance, and only "in no build" can be a range by itself.
+test "a range that's almost surely wrong is refused" {
+  search = with_strays(10, [(1, 0, 30), (5, 10, 30), (9, 10, 30)])
+  saved = search.save()
+  for size in 1..=3 { expect search.report_likeliest(size) fails _ }
+
+  four = search.report_likeliest(4)
+  expect ends(four) == (1, 5) and four.confidence.to_fixed(4) == "0.9994"
+
+  all = search.report_likeliest(11)
+  expect ends(all) == (none, none) and all.confidence == 1.0
+  expect search.save() == saved
+}
+
+// Build 3 comes this many days after build 2, and the other builds are daily.
+fn after_a_gap(days: Int) -> Search {
+  var search =
+    Search.new(builds_on(List.filled_by(10, at => if at < 3 { at } else { at - 1 + days })))
+  repeat(edit search, 2, :clean, 30)
+  repeat(edit search, 3, :clean, 2)
+  repeat(edit search, 6, :crash, 2)
+  repeat(edit search, 6, :clean, 18)
+  search
+}
+
+test "without strays too, a range is refused if one start is likelier" {
+  search = after_a_gap(4)
+  chances = search.chances()
+  expect chances[3].to_fixed(4) == "0.4865" and chances[4..=6].sum().to_fixed(4) == "0.4439"
+  expect search.report_likeliest(3) fails _
+
+  four = search.report_likeliest(4)
+  expect ends(four) == (2, 6) and four.confidence.to_fixed(4) == "0.9304"
+}
+
+test "a range may leave out the likeliest start, if it's likelier as a whole" {
+  search = after_a_gap(3)
+  chances = search.chances()
+  expect chances[3].to_fixed(4) == "0.4165" and chances.max() == chances[3]
+
+  three = search.report_likeliest(3)
+  expect ends(three) == (3, 6) and three.confidence.to_fixed(4) == "0.5067"
+}
+
+test "an unlikely range is reported if no start is likelier" {
+  one = without_strays(10, [(8, 0, 2), (9, 0, 2)]).report_likeliest(1)
+  expect ends(one) == (9, none) and one.confidence.to_fixed(4) == "0.1372"
+}
+
 test "a start is taken in if there's room, though its chance is too small to show" {
   search = without_strays(4, [(0, 0, 100), (1, 0, 100), (2, 100, 0)])
   expect search.report_likeliest(1).confidence == 1.0
