@@ -10,7 +10,7 @@ import ./builds { Build, can_be_searched, find_problem }
 import ./choice { Suggestion, all_plans, best_plan, is_best }
 import ./problems { Problem }
 import ./range { Report, range_to_first_crash, report_on }
-import ./short_range { any_is_allowed, is_likeliest, likeliest_range }
+import ./short_range { any_is_allowed, is_as_likely_as_any_start, is_likeliest, likeliest_range }
 import ./stray_range { is_best_range, range_among_strays }
 import ./trials { Outcome, Runs, Trial, all_within, is_usable, runs_by_build, times, usable_builds }
 
@@ -151,6 +151,12 @@ export fn Search.report_likeliest(self, max_starts: Int) -> Report fails Problem
   claim if succeeds {
     range = result.range(@builds.size)
     is_likeliest(range, @chances(), @runs(), @stray_rarity is not none, max_starts)
+  }
+
+  // Nobody would do better by guessing one start.
+  claim if succeeds {
+    range = result.range(@builds.size)
+    is_as_likely_as_any_start(range.first, range.last, @chances())
   }
 
   claim if succeeds {

@@ -176,6 +176,10 @@ pub spec fn is_likeliest(
     }
 }
 
+pub spec fn is_as_likely_as_any_start(first: Int, last: Int, chances: [F64]) -> Bool {
+  every chance in chances { units(chance) <= total_within(chances, first, last) }
+}
+
 pub spec fn any_is_allowed(runs: [Runs], allows_strays: Bool, max_starts: Int) -> Bool {
   any last in 0..=runs.size {
     any first in 0..=last { is_allowed(first, last, runs, allows_strays, max_starts) }

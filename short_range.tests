@@ -273,3 +273,28 @@ test "a range that `report` gives is no likelier than the likeliest of its size"
   size = (report.first_bad else search.builds().size) - (report.last_good else -1)
   expect search.report_likeliest(size).confidence >= report.confidence - 1e-12
 }
+
+test "a range that's given by size is as likely as any start, by the model's chances" (
+  generated: Case,
+  start: u8,
+  one_in: StrayRarity,
+) {
+  case = generated.clean_before(each(0, start))
+  stray_rarity: StrayRarity? = each(none, one_in)
+  search = case.search(stray_rarity)
+  model = case.model(stray_rarity)
+  count = search.builds().size
+
+  var was_answered = false
+  for size in 1..=count + 1 {
+    report = search.report_likeliest(size) catch _ {
+      expect size <= count and not was_answered
+      continue
+    }
+
+    was_answered = true
+    for at in 0..=count {
+      expect model.chance_within(at, at) <= report.confidence * (1.0 + 1e-9)
+    }
+  }
+}
