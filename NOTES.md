@@ -1,15 +1,7 @@
 # Notes
 
 ## Open questions
-- **Should a range that's asked for by size be free to end at any build?** The ticket asks for the
-  greatest total chance, but also that the ends mean what they do in today's report. Taking any K
-  starts would break rules 1, 3 and 8 below, as by naming a last good build that never ran. So the
-  library chooses only among ranges whose ends `report` could give, and refuses if none is short
-  enough. That has two costs:
-  - If build 1 is good, build 5 has crashed and nothing between has run, a K of 3 is refused.
-  - With strays, the only range that's short enough may be a very unlikely one. If build 9 in that
-    search is the newest, and often crashes but has two clean runs, a K of 1 gives "in no build",
-    with a confidence near 0. The ticket says to report it "however low its confidence is".
+None.
 
 ## Rules that must always hold
 A *stray* is a crash that isn't the one being chased. A search allows for strays only while its
@@ -32,6 +24,8 @@ a range is asked for by confidence or by size.
 9. A range that's asked for by size has at most that many starts, and its confidence is the total
    chance of the starts inside it.
 10. Asking for a report changes no other answer, and nothing in the saved history.
+11. A range that's given by size is at least as likely as any single start, and a K above the number
+    of builds is never refused.
 
 ## Other rules that a user would notice
 - Builds may share a date, and then keep the order given. They can't share a name.
@@ -51,7 +45,8 @@ a range is asked for by confidence or by size.
 - Asked for by size, the range is the one with the greatest total chance, of those that are short
   enough and whose ends `report` could give. Ties go to fewer starts, and then to the older range.
   Totals are compared exactly, so a start with any chance at all is taken in if there's room, even
-  when the confidence already rounds to 1.
+  when the confidence already rounds to 1. The comparison with a single start is exact too, and goes
+  by `chances()`, so a range's confidence may be a rounding error below the chance of its only start.
 - A build's latest trial decides whether it's usable. Its earlier runs still count as evidence.
 - If every build is unusable, the range is settled, and is as wide as the earlier runs leave it.
 - Information is about where the fault began. A fetch is spread over a plan to run that build until

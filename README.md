@@ -69,7 +69,7 @@ nightly::Report hunt() {
 | `record(build, outcome)` | Records a trial of any build, suggested or not. |
 | `set_stray_rarity(N)`, `stray_rarity()` | Set and read the allowance for a stray crash in one run in N, from 2 to 1,000,000. It's off at first, and `std::nullopt` turns it off. It can be changed at any time, and applies to earlier trials too. |
 | `report(confidence)` | Says that the fault began after `last_good` and no later than `first_bad`. With no `last_good` it may be older than every build, and with no `first_bad` it may be in none. `is_settled` means that no usable build is left between them. `strays` counts the crashes of `last_good` and older builds. `crash_rate` is the fault's own, and comes with a `first_bad`. |
-| `report_likeliest(K)` | Gives the same kind of report on the likeliest range of at most K starts, however low its confidence is (see below). |
+| `report_likeliest(K)` | Gives the same kind of report on the likeliest range of at most K starts, unless a single start is likelier (see below). |
 | `chances()` | Gives each build's chance of being the first bad one, and last the chance that none is. |
 | `save()`, `Search::resume(text)` | Write and read the builds, the settings and every trial, as JSON. |
 | `builds()`, `history()`, `runs()` | Give the builds, the trials in order, and each build's crashes and clean runs. |
@@ -98,7 +98,7 @@ try {
   // Perhaps last good 2 and first bad 5, so builds 3, 4 and 5, with a confidence of 0.85.
   std::cout << "The chance that this range is right: " << best.confidence << "\n";
 } catch (const nightly::Error &error) {
-  std::cout << error.what() << "\n";  // the runs so far can't back up a range as short as 3 starts
+  std::cout << error.what() << "\n";  // why there's no such range, so try a larger K
 }
 ```
 
@@ -114,10 +114,13 @@ range.
 - **The request is refused if the runs can't back up any range that short.** The ends need the same
   runs as those of `report`, so builds that never ran aren't told apart, and one clean run clears
   none. Ask for a larger K, or run more builds. A K above the number of builds is never refused.
-- **With strays, the confidence can be nearly 0.** If the likely builds haven't been told apart yet,
-  the only range that's short enough may be far from them, or be "in no build". Try a larger K.
+- **It's also refused if any single start is likelier than that whole range,** with strays or
+  without. An equal chance is no reason to refuse. It happens when the likely builds haven't been told
+  apart yet, and the only range that's short enough lies elsewhere. Try a larger K.
+- **A range that passes that rule can still be unlikely.** Among ten daily builds, with two clean runs
+  each of the last two, a K of 1 gives "in no build" at 14%, since no other start does better.
 
-Among 100,000 builds with a million trials it takes about 0.1 s whatever K is, or 0.35 s at the
+Among 100,000 builds with a million trials it takes about 0.1 s whatever K is, or 0.45 s at the
 largest `rarity`.
 
 ## How far to trust the confidence
@@ -222,8 +225,10 @@ The range:
   confidence, and then to the older range.
 - **`report_likeliest` gives the likeliest range that has such ends and at most K starts.** A far
   likelier range is passed over if runs don't back up its ends. Ties go to fewer starts, and then to
-  the older range. Its confidence is its share of all the `chances()`. The request is refused exactly
-  when no range qualifies, and never if K is above the number of builds.
+  the older range. Its confidence is its share of all the `chances()`.
+- **That range is at least as likely as any single start,** by the exact total of its `chances()`. The
+  request is refused exactly when no range with such ends and at most K starts is that likely, and
+  never if K is above the number of builds.
 - **Asking for a report changes nothing** in the search.
 - **A report's `strays` are the crashes of `last_good` and older builds,** and 0 with the setting
   off.

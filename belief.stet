@@ -43,7 +43,7 @@ pub fn weigh(
     if stray_rarity is not none or at <= last_start(runs) {
       start.chance > 0.0
     } else {
-      start.chance == 0.0
+      identical(start.chance, 0.0)
     }
   }
 

@@ -5,12 +5,15 @@
 must not panic
 
 import json { Json }
-import ./belief { Rarity, StrayRarity, chances_of, weigh }
+import ./belief { Rarity, StrayRarity, chances_of, last_start, weigh }
 import ./builds { Build, can_be_searched, find_problem }
 import ./choice { Suggestion, all_plans, best_plan, is_best }
 import ./problems { Problem }
 import ./range { Report, range_to_first_crash, report_on }
-import ./short_range { any_is_allowed, is_as_likely_as_any_start, is_likeliest, likeliest_range }
+import ./short_range {
+  any_is_allowed, any_is_likely_enough, has_likelier_start, is_as_likely_as_any_start, is_likeliest,
+  likeliest_range, total_holds_each_start,
+}
 import ./stray_range { is_best_range, range_among_strays }
 import ./trials { Outcome, Runs, Trial, all_within, is_usable, runs_by_build, times, usable_builds }
 
@@ -138,11 +141,14 @@ export fn Search.report(self, confidence: F64) -> Report fails Problem {
   report_on(range, starts, usable_builds(@trials, @builds.size), @trials)
 }
 
-// Returns the likeliest range of at most `max_starts` starts, however low its confidence is. So it
-// may be settled long before the search is over. Its ends need the same runs as those of `report`,
-// and the call is refused if no range that's short enough has them.
+// Returns the likeliest range of at most `max_starts` starts. It may be unlikely all the same, and
+// settled long before the search is over. Its ends need the same runs as those of `report`. The
+// call is refused if no range that's short enough has them, or if a single start is likelier than
+// it.
 export fn Search.report_likeliest(self, max_starts: Int) -> Report fails Problem {
-  claim succeeds == any_is_allowed(@runs(), @stray_rarity is not none, max_starts)
+  claim succeeds == any_is_likely_enough(@chances(), @runs(), @stray_rarity is not none, max_starts)
+  claim (succeeds or fails :unlikely_range(_))
+    == any_is_allowed(@runs(), @stray_rarity is not none, max_starts)
   claim if max_starts > @builds.size { succeeds }
   claim if succeeds {
     1 <= (result.first_bad else @builds.size) - (result.last_good else -1) <= max_starts
@@ -168,9 +174,16 @@ export fn Search.report_likeliest(self, max_starts: Int) -> Report fails Problem
   if max_starts < 1 { fail :bad_size }
   runs = @runs()
   starts = weigh(@builds, runs, @rarity, @stray_rarity)
-  range = likeliest_range(chances_of(starts), runs, @stray_rarity is not none, max_starts)
+  chances = chances_of(starts)
+  range = likeliest_range(chances, runs, @stray_rarity is not none, max_starts)
     else fail :no_range_so_short(max_starts)
 
+  // With room for every start that's still possible, no start is likelier than the range.
+  proof total_holds_each_start(
+    chances,
+    if @stray_rarity is none { last_start(runs) } else { runs.size },
+  )
+  if has_likelier_start(range, chances) { fail :unlikely_range(max_starts) }
   report_on(range, starts, usable_builds(@trials, @builds.size), @trials)
 }
 

@@ -1,7 +1,7 @@
 // Why a call is refused. All calls share this type, so that C++ handles failures in one place.
 
-// A case that holds an integer names a build by its position, except that `no_range_so_short` holds
-// the number of starts that was asked for.
+// A case that holds an integer names a build by its position, except that `no_range_so_short` and
+// `unlikely_range` hold the number of starts that was asked for.
 pub type Problem =
   | no_builds
   | out_of_order(Size)
@@ -16,6 +16,7 @@ pub type Problem =
   | bad_stray_rarity
   | bad_size
   | no_range_so_short(Int)
+  | unlikely_range(Int)
 
 export fn Problem.message(self) -> Text {
   match self {
@@ -33,5 +34,8 @@ export fn Problem.message(self) -> Text {
     :bad_size => "a range must be allowed 1 or more starts"
     :no_range_so_short(starts) =>
       "the runs so far can't back up a range as short as {starts.with_noun("start", "starts")}"
+    :unlikely_range(starts) =>
+      "a single start is likelier than any range as short as {starts.with_noun("start", "starts")}"
+        + " that the runs so far can back up, so try a larger K"
   }
 }

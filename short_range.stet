@@ -63,6 +63,23 @@ pub fn likeliest_range(
   Range { first, last, confidence: share_within(chances, first, last) }
 }
 
+// Returns true if any one start is likelier than the whole range. This goes by exact totals, since
+// the range's confidence is rounded, and may be just below the chance of its only start.
+pub fn has_likelier_start(range: Range, chances: [F64]) -> Bool {
+  proved require range.first <= range.last < chances.size
+
+  claim result == not is_as_likely_as_any_start(range.first, range.last, chances)
+
+  var total = Integer.from_int(0)
+  for start in range.first..range.last + 1 {
+    invariant total.value() == total_within(chances, range.first, start - 1)
+
+    total = total.add(in_units(chances[start]))
+  }
+
+  chances.any(chance => in_units(chance).compare(total) > 0)
+}
+
 // The starts from `first` to `last`.
 data Span { first: Size, last: Size }
 
@@ -180,6 +197,20 @@ pub spec fn is_as_likely_as_any_start(first: Int, last: Int, chances: [F64]) -> 
   every chance in chances { units(chance) <= total_within(chances, first, last) }
 }
 
+pub spec fn any_is_likely_enough(
+  chances: [F64],
+  runs: [Runs],
+  allows_strays: Bool,
+  max_starts: Int,
+) -> Bool {
+  any last in 0..=runs.size {
+    any first in 0..=last {
+      is_allowed(first, last, runs, allows_strays, max_starts)
+        and is_as_likely_as_any_start(first, last, chances)
+    }
+  }
+}
+
 pub spec fn any_is_allowed(runs: [Runs], allows_strays: Bool, max_starts: Int) -> Bool {
   any last in 0..=runs.size {
     any first in 0..=last { is_allowed(first, last, runs, allows_strays, max_starts) }
@@ -250,6 +281,14 @@ proof fn totals_rise(chances: [F64], first: Int, last: Int) {
   }
 
   if first < last { totals_rise(chances, first, last - 1) }
+}
+
+pub proof fn total_holds_each_start(chances: [F64], last: Int) {
+  require 0 <= last < chances.size
+
+  claim every start in 0..=last { units(chances[start]) <= total_within(chances, 0, last) }
+
+  if last > 0 { total_holds_each_start(chances, last - 1) }
 }
 
 // A float that isn't negative is this many times 2 to the power -1074, by IEEE 754.

@@ -109,22 +109,17 @@ test "a build that never crashed isn't the first bad one, even when the dates fa
   for build in 0..2 { repeat(edit search, build, :clean, 2) }
   search.record(2, :crash)
   expect search.chances()[1] > 0.5
-  expect ends(search.report_likeliest(1)) == (1, 2)
-}
-
-// NOTES.md asks the owner about this.
-test "a range that's short enough is reported with its true confidence, however low" {
-  search = with_strays(10, [(1, 0, 20), (5, 20, 20), (9, 20, 20)])
-  report = search.report_likeliest(1)
-  expect ends(report) == (9, none) and report.is_settled and 0.0 < report.confidence < 1e-40
-  expect report.confidence.is_near(search.chances()[10], report.confidence * 1e-12)
+  expect search.report_likeliest(1) fails :unlikely_range(1)
+  expect ends(search.report_likeliest(2)) == (0, 2)
 }
 
 // Builds 2 to 5 each have a quarter of the chance, and only "in no build" can be a range by itself.
 test "a range that's almost surely wrong is refused" {
   search = with_strays(10, [(1, 0, 30), (5, 10, 30), (9, 10, 30)])
   saved = search.save()
-  for size in 1..=3 { expect search.report_likeliest(size) fails _ }
+  for size in 1..=3 {
+    expect search.report_likeliest(size) fails :unlikely_range(size)
+  }
 
   four = search.report_likeliest(4)
   expect ends(four) == (1, 5) and four.confidence.to_fixed(4) == "0.9994"
@@ -149,7 +144,7 @@ test "without strays too, a range is refused if one start is likelier" {
   search = after_a_gap(4)
   chances = search.chances()
   expect chances[3].to_fixed(4) == "0.4865" and chances[4..=6].sum().to_fixed(4) == "0.4439"
-  expect search.report_likeliest(3) fails _
+  expect search.report_likeliest(3) fails :unlikely_range(3)
 
   four = search.report_likeliest(4)
   expect ends(four) == (2, 6) and four.confidence.to_fixed(4) == "0.9304"
@@ -198,6 +193,16 @@ test "ranges are told apart by chances that a float's sum would lose" {
   expect likeliest([0.25, 0.25, 1e-300, 2e-300, 0.25, 0.25], runs, 1) == (3, 3)
 }
 
+test "only a start that's strictly likelier counts against a range, by however little" {
+  range = Range { first: 1, last: 2, confidence: 0.5 }
+  expect not has_likelier_start(range, [0.5, 0.25, 0.25])
+  expect not has_likelier_start(range, [0.5, 0.5, 1e-300])
+  expect has_likelier_start(range, [0.5 + F64.epsilon() / 2.0, 0.25, 0.25])
+
+  // As floats, this range's chances add up to the last start's.
+  expect has_likelier_start(range, [0.0, 0.25, 0.25 - F64.epsilon() / 8.0, 0.5])
+}
+
 test "a chance in units is exactly that chance" (bits: u64) {
   chance = F64.from_bits(each(0, 1, 1 << 52, 1.0.bits(), bits % 1.0.bits()))
   expect in_units(chance).divide_to_float(Integer.from_int(1).shl(1074)) == chance
@@ -237,6 +242,9 @@ test "the report is the model's, and no range that's short enough is likelier" (
   model = case.model(stray_rarity)
   count = search.builds().size
 
+  best_start = List.filled_by(count + 1, at => model.chance_within(at, at)).max()
+    else panic("there is a start")
+
   // This grows with the size, to hold the chance of every range that could be reported.
   var allowed = List<F64>()
   for size in 1..=count + 2 {
@@ -251,7 +259,13 @@ test "the report is the model's, and no range that's short enough is likelier" (
       continue
     }
 
-    report = search.report_likeliest(size)
+    // The model's rounding can't say which way a near tie goes, but an exact one isn't refused.
+    report = search.report_likeliest(size) catch :unlikely_range(_) {
+      expect greatest < best_start * (1.0 + 1e-9)
+      expect not allowed.has(best_start)
+      continue
+    }
+
     (good, bad) = (report.last_good else -1, report.first_bad else count)
     expect 1 <= bad - good <= size and may_be_ends(search, good, bad)
     expect report.confidence.is_near(model.chance_within(good + 1, bad), greatest * 1e-9)
@@ -271,7 +285,12 @@ test "a range that `report` gives is no likelier than the likeliest of its size"
   search = case.search(each(none, one_in))
   report = search.report((F64(level) + 0.5) / 256.0)
   size = (report.first_bad else search.builds().size) - (report.last_good else -1)
-  expect search.report_likeliest(size).confidence >= report.confidence - 1e-12
+  likeliest_one = search.report_likeliest(size) catch :unlikely_range(_) {
+    expect search.chances().any(chance => chance > report.confidence - 1e-12)
+    return
+  }
+
+  expect likeliest_one.confidence >= report.confidence - 1e-12
 }
 
 test "a range that's given by size is as likely as any start, by the model's chances" (

@@ -178,8 +178,9 @@ class Search {
         detail::call<nightly_ReportOrProblem>(nightly_try_Search_report, handle(), confidence));
   }
 
-  // Reports the likeliest range of at most `max_starts` starts, which may be settled however low
-  // its confidence is. It throws if the runs so far can't back up a range that short.
+  // Reports the likeliest range of at most `max_starts` starts, which may be settled while it's
+  // still unlikely. It throws if the runs so far can't back up a range that short, or if a single
+  // start is likelier than that whole range.
   Report report_likeliest(int64_t max_starts) const {
     return detail::into_report(detail::call<nightly_ReportOrProblem>(
         nightly_try_Search_report_likeliest, handle(), max_starts));

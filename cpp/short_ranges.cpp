@@ -7,12 +7,14 @@
 
 using nightly::Search;
 
-// Returns nothing if the runs can't back up a range that short.
+// Returns nothing if the runs can't back up a range that short, or only too unlikely a one.
 static std::optional<nightly::Report> likeliest(const Search &search, int64_t max_starts) {
   try {
     return search.report_likeliest(max_starts);
   } catch (const nightly::Error &error) {
-    EXPECT(std::string(error.what()).find("a range as short as") != std::string::npos);
+    std::string message = error.what();
+    EXPECT(message.find("the runs so far can't back up a range as short as") == 0 ||
+           message.find("a single start is likelier") == 0);
     return std::nullopt;
   }
 }

@@ -138,6 +138,22 @@ static void a_range_can_be_asked_for_by_size() {
   EXPECT(search.save() == saved);
 }
 
+static void a_hopeless_short_range_is_refused() {
+  Search search(nightlies(10));
+  search.set_stray_rarity(100);
+  for (int run = 0; run < 30; run++) {
+    for (int build : {1, 5, 9}) search.record(build, Outcome::clean);
+  }
+  for (int run = 0; run < 10; run++) {
+    for (int build : {5, 9}) search.record(build, Outcome::crash);
+  }
+
+  EXPECT(refusal([&] { search.report_likeliest(3); }) ==
+         "a single start is likelier than any range as short as 3 starts that the runs so far can "
+         "back up, so try a larger K");
+  EXPECT(search.report_likeliest(4).last_good == 1 && search.report_likeliest(4).first_bad == 5);
+}
+
 static void extreme_costs_give_the_usual_trial() {
   Search search(nightlies(4));
   EXPECT(search.next_trial({0, 0, 0, 0}, 1).value().build == 1);
@@ -236,6 +252,7 @@ int main() {
   the_stray_rarity_is_kept();
   a_report_counts_the_strays();
   a_range_can_be_asked_for_by_size();
+  a_hopeless_short_range_is_refused();
   extreme_costs_give_the_usual_trial();
   every_argument_reaches_the_library_whole();
   a_report_can_name_build_0();
