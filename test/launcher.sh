@@ -102,6 +102,26 @@ $out/launcher "$work/dangling.json" > /dev/null 2>&1 || status=$?
 [ $status = 1 ]
 [ -L "$work/dangling.json" ]
 
+# Histories whose names differ by an ending are separate hunts, whichever is begun first.
+for ending in new lock; do
+  mkdir "$work/$ending"
+  $out/launcher "$work/$ending/hunt.$ending" 30 > /dev/null
+  $out/launcher "$work/$ending/hunt" 1 > /dev/null
+  $out/launcher "$work/$ending/hunt.$ending" 0 | grep '^Paused after 30 trials'
+  $out/launcher "$work/$ending/hunt" 0 | grep '^Paused after 1 trials'
+
+  $out/launcher "$work/$ending/first" 1 > /dev/null
+  $out/launcher "$work/$ending/first.$ending" 30 | grep '^Paused after 30 trials'
+done
+
+# Nor is a history reached through a link that has such a name.
+$out/launcher "$work/keep.json" 30 > /dev/null
+cp "$work/keep.json" "$work/was.json"
+ln -s keep.json "$work/c.json.new"
+$out/launcher "$work/c.json" 1 | grep '^Paused after 1 trials'
+[ "$(readlink "$work/c.json.new")" = keep.json ]
+cmp "$work/keep.json" "$work/was.json"
+
 # Two launchers that are started together lose none of each other's trials.
 for _ in $(seq 10); do
   rm -f "$work/two.json"
