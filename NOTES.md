@@ -26,6 +26,8 @@ a range is asked for by confidence or by size.
 10. Asking for a report changes no other answer, and nothing in the saved history.
 11. A range that's given by size is at least as likely as any single start, and a K above the number
     of builds is never refused.
+12. The launcher never changes or removes a file that was already there, apart from the history that
+    it was given. One that's killed leaves a whole history.
 
 ## Other rules that a user would notice
 - Builds may share a date, and then keep the order given. They can't share a name.
@@ -68,5 +70,7 @@ a range is asked for by confidence or by size.
   whenever the history allows for them, and only then does it print their number.
 - The launcher resumes only a history whose builds have its own names and dates. It saves where a
   link points, and refuses a link that leads nowhere.
-- A launcher waits for any other that has the same history. For that it has to be able to write
-  `HISTORY_FILE.lock`, which it leaves behind.
+- A launcher waits for any other that has the same history, by locking that file. So it writes a new
+  history before the first trial, unless there's neither a trial to make nor a setting to save.
+- Each save goes through a new file beside the history, `.launcher-draft-` and a random number. A
+  launcher that's killed may leave one, which no later launcher removes.

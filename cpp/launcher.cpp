@@ -1,59 +1,22 @@
 // A small launcher, which hunts a crash in a made-up archive. It saves after every trial, so it can
 // be stopped at any time and run again to carry on.
-#include <fcntl.h>
-#include <sys/file.h>
-
 #include <charconv>
 #include <cmath>
 #include <cstdio>
 #include <cstring>
-#include <filesystem>
-#include <fstream>
-#include <iterator>
 
 #include "archive.hpp"
+#include "history_file.hpp"
 #include "nightly.hpp"
 
 constexpr double wanted_confidence = 0.95;
 
-// Saving replaces the file, so it would otherwise replace a link and not the history behind it.
-static std::string follow_link(const std::string &path) {
-  return std::filesystem::is_symlink(path) ? std::filesystem::canonical(path).string() : path;
-}
-
-// Each save writes the whole history, so two launchers would erase each other's trials. The lock is
-// on a file that's never replaced, and lasts until this process ends, however it does.
-static void wait_for_turn(const std::string &path) {
-  std::string lock_path = path + ".lock";
-  int lock = open(lock_path.c_str(), O_RDWR | O_CREAT | O_CLOEXEC, 0666);
-  if (lock < 0) throw std::runtime_error("can't write " + lock_path);
-  if (flock(lock, LOCK_EX | LOCK_NB) == 0) return;
-
-  std::fputs("launcher: waiting for another launcher that has this history\n", stderr);
-  if (flock(lock, LOCK_EX) != 0) throw std::runtime_error("can't lock " + lock_path);
-}
-
-static nightly::Search open_search(const std::string &path,
-                                   const std::vector<nightly::Build> &builds) {
-  if (!std::filesystem::exists(path)) return nightly::Search(builds);
-
-  std::ifstream file(path, std::ios::binary);
-  if (!file) throw std::runtime_error("can't read " + path);
-  nightly::Search search = nightly::Search::resume({std::istreambuf_iterator<char>(file), {}});
+static nightly::Search open_search(HistoryFile &file, const std::vector<nightly::Build> &builds) {
+  nightly::Search search = nightly::Search::resume(file.wait_for_turn());
 
   // Trials name builds by position, so they only make sense for the very same list.
   if (search.builds() != builds) throw std::runtime_error("that's another archive's history");
   return search;
-}
-
-// The rename means that a launcher that's killed here leaves the last history whole.
-static void save_search(const std::string &path, const nightly::Search &search) {
-  std::string draft = path + ".new";
-  std::ofstream file(draft, std::ios::binary);
-  file << search.save();
-  file.close();
-  if (!file) throw std::runtime_error("can't write " + draft);
-  std::filesystem::rename(draft, path);
 }
 
 static void print_build(const char *label, const nightly::Build &build) {
@@ -90,14 +53,23 @@ static void hunt(const std::string &path, size_t max_trials, std::optional<int64
   // The fault came in with build 58, which won't start, and crashes one run in four.
   Archive archive{90, 58, 0.25, {20, 44, 58}};
   std::vector<nightly::Build> builds = nightlies(archive.size);
-  wait_for_turn(path);
-  nightly::Search search = open_search(path, builds);
+  HistoryFile file(path);
+
+  // The lock is on the history itself, so a new one is written before its first trial.
+  if (!file.exists()) {
+    nightly::Search fresh(builds);
+    fresh.set_stray_rarity(stray_rarity);
+    if (max_trials == 0 && !stray_rarity) return print_report(fresh);
+    file.begin(fresh.save());
+  }
+
+  nightly::Search search = open_search(file, builds);
   for (nightly::Trial trial : search.history()) archive.downloaded.insert(trial.build);
 
   // The setting is saved at once, since there may be no trial left to make.
   if (stray_rarity) {
     search.set_stray_rarity(stray_rarity);
-    save_search(path, search);
+    file.save(search.save());
   }
   if (search.stray_rarity()) archive.stray_rate = 1.0 / *search.stray_rarity();
 
@@ -108,7 +80,7 @@ static void hunt(const std::string &path, size_t max_trials, std::optional<int64
     std::mt19937 random(number);
     nightly::Outcome outcome = archive.run(build, random);
     search.record(build, outcome);
-    save_search(path, search);
+    file.save(search.save());
 
     const char *word = outcome == nightly::Outcome::crash   ? "crash"
                        : outcome == nightly::Outcome::clean ? "clean"
@@ -158,7 +130,7 @@ int main(int count, char **arguments) {
   }
 
   try {
-    hunt(follow_link(options->path), options->max_trials, options->stray_rarity);
+    hunt(options->path, options->max_trials, options->stray_rarity);
   } catch (const std::exception &error) {
     std::fprintf(stderr, "launcher: %s\n", error.what());
     return 1;

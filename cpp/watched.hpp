@@ -76,8 +76,8 @@ class Launcher {
   Launcher(const Launcher &) = delete;
   ~Launcher() { close(errors_[0]), close(errors_[1]); }
 
-  // Runs to the start or the end of the next system call. Returns false once the launcher has ended,
-  // which has to be with success.
+  // Runs to the start or the end of the next system call. Returns false once the launcher has
+  // ended, which has to be with success.
   bool step() {
     if (WIFEXITED(status_)) return false;
     EXPECT(ptrace(PTRACE_SYSCALL, id_, nullptr, nullptr) == 0 && waitpid(id_, &status_, 0) == id_);

@@ -102,6 +102,25 @@ $out/launcher "$work/dangling.json" > /dev/null 2>&1 || status=$?
 [ $status = 1 ]
 [ -L "$work/dangling.json" ]
 
+# Nor is one in a folder that's out of reach.
+status=0
+$out/launcher "$work/unplugged/hunt.json" 0 > /dev/null 2>&1 || status=$?
+[ $status = 1 ]
+
+# What's printed to a closed stream doesn't end up in the history.
+$out/launcher "$work/closed.json" 20 >&- 2>&-
+stdbuf -o0 $out/launcher "$work/closed.json" 0 >&- 2>&-
+cmp "$work/paused.json" "$work/closed.json"
+
+# A save that fails leaves the last history, and no other file.
+mkdir "$work/full"
+cp "$work/paused.json" "$work/full/hunt.json"
+status=0
+(trap '' XFSZ && ulimit -f 1 && $out/launcher "$work/full/hunt.json" > /dev/null 2>&1) || status=$?
+[ $status = 1 ]
+cmp "$work/paused.json" "$work/full/hunt.json"
+[ "$(ls -A "$work/full")" = hunt.json ]
+
 # Histories whose names differ by an ending are separate hunts, whichever is begun first.
 for ending in new lock; do
   mkdir "$work/$ending"
