@@ -141,6 +141,17 @@ $out/launcher "$work/c.json" 1 | grep '^Paused after 1 trials'
 [ "$(readlink "$work/c.json.new")" = keep.json ]
 cmp "$work/keep.json" "$work/was.json"
 
+# A new history's mode comes from the umask, and saving keeps any other that it's given.
+umask 022
+$out/launcher "$work/h.json" 5 > /dev/null
+[ "$(stat -c %a "$work/h.json")" = 644 ]
+chmod 600 "$work/h.json"
+$out/launcher "$work/h.json" 1 | grep '^Paused after 6 trials'
+[ "$(stat -c %a "$work/h.json")" = 600 ]
+chmod 664 "$work/h.json"
+$out/launcher "$work/h.json" 1 | grep '^Paused after 7 trials'
+[ "$(stat -c %a "$work/h.json")" = 664 ]
+
 # Two launchers that are started together lose none of each other's trials.
 for _ in $(seq 10); do
   rm -f "$work/two.json"
