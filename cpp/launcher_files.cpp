@@ -106,6 +106,75 @@ static void two_launchers_lose_no_trial(const std::string &second_history, bool 
   }
 }
 
+// Whoever opens a file can read what's written to it later. So at every moment, even an empty draft
+// has to be just as open as the history, or else be its owner's alone.
+static void expect_its_access_is_kept() {
+  const Entry before = look().at("hunt");
+  for (Launcher launcher("hunt", 2); launcher.step();) {
+    Folder now = look();
+    EXPECT(now.at("hunt").access() == before.access());
+    for (const auto &[name, entry] : now) {
+      EXPECT(entry.access() == before.access() || (entry.mode & 077) == 0);
+    }
+  }
+  EXPECT(look().at("hunt").text == after[3]);
+  empty_the_folder();
+}
+
+static void saving_keeps_the_mode() {
+  for (mode_t mask : {0, 022, 027, 077}) {
+    umask(mask);
+    Launcher("hunt", 1).finish();
+    EXPECT((look().at("hunt").mode & 07777) == (0666 & ~mask));
+    empty_the_folder();
+
+    for (mode_t mode : {0400, 0444, 0600, 0604, 0640, 0660, 0664, 0666, 0700, 0777, 02750, 01600}) {
+      write_file("hunt", after[1]);
+      EXPECT(chmod("hunt", mode) == 0);
+      expect_its_access_is_kept();
+    }
+  }
+}
+
+// The same bits would show a history to other people if its group changed. Only root can try every
+// owner and group here.
+static void saving_keeps_the_owner_and_the_group() {
+  std::vector<gid_t> groups(getgroups(0, nullptr));
+  EXPECT(getgroups(groups.size(), groups.data()) >= 0);
+  if (geteuid() == 0) groups = {0, 4321};
+  for (gid_t group : groups) {
+    write_file("hunt", after[1]);
+    EXPECT(chown("hunt", geteuid() == 0 ? 1234 : -1, group) == 0 && chmod("hunt", 0640) == 0);
+    expect_its_access_is_kept();
+  }
+}
+
+// With an access list, the group's bits only limit what that gives. A new file gets its folder's.
+static void saving_keeps_the_access_list() {
+  // The owner may read and write, and user 1234 may read. The group and the others may do neither.
+  const struct {
+    uint32_t version = 2;
+    struct {
+      uint16_t tag, permissions;
+      uint32_t id;
+    } entries[5] = {{1, 6, ~0u}, {2, 4, 1234}, {4, 0, ~0u}, {16, 4, ~0u}, {32, 0, ~0u}};
+  } list;
+
+  write_file("hunt", after[1]);
+  if (setxattr("hunt", access_list_name, &list, sizeof list, 0) != 0) {
+    EXPECT(errno == ENOTSUP);
+    std::puts("This disk has no access lists.");
+    return empty_the_folder();
+  }
+  expect_its_access_is_kept();
+
+  write_file("hunt", after[1]);
+  EXPECT(chmod("hunt", 0640) == 0);
+  EXPECT(setxattr(".", "system.posix_acl_default", &list, sizeof list, 0) == 0);
+  expect_its_access_is_kept();
+  EXPECT(removexattr(".", "system.posix_acl_default") == 0);
+}
+
 int main(int count, char **arguments) {
   EXPECT(count == 2 && look().empty());
   Launcher::program = arguments[1];
@@ -113,6 +182,9 @@ int main(int count, char **arguments) {
 
   no_other_file_is_touched();
   a_history_can_have_any_name();
+  saving_keeps_the_mode();
+  saving_keeps_the_owner_and_the_group();
+  saving_keeps_the_access_list();
   for (bool is_resumed : {false, true}) {
     two_launchers_lose_no_trial("hunt", is_resumed);
     two_launchers_lose_no_trial("other", is_resumed);

@@ -6,6 +6,7 @@
 #include <sys/ptrace.h>
 #include <sys/stat.h>
 #include <sys/wait.h>
+#include <sys/xattr.h>
 #include <unistd.h>
 
 #include <csignal>
@@ -18,15 +19,20 @@
 
 #include "expect.hpp"
 
+constexpr const char *access_list_name = "system.posix_acl_access";
+
 struct Entry {
   ino_t inode;
   mode_t mode;
   uid_t owner;
   gid_t group;
+  std::string access_list;
   std::string text;  // For a link, it's where that points.
 
-  auto fields() const { return std::tie(inode, mode, owner, group, text); }
-  bool operator==(const Entry &other) const { return fields() == other.fields(); }
+  auto access() const { return std::tie(mode, owner, group, access_list); }
+  bool operator==(const Entry &other) const {
+    return inode == other.inode && access() == other.access() && text == other.text;
+  }
 };
 
 using Folder = std::map<std::string, Entry>;
@@ -43,8 +49,10 @@ inline Folder look() {
       std::ifstream file(item.path(), std::ios::binary);
       text.assign(std::istreambuf_iterator<char>(file), {});
     }
+    char list[256];
+    ssize_t size = lgetxattr(item.path().c_str(), access_list_name, list, sizeof list);
     folder[item.path().filename()] = {status.st_ino, status.st_mode, status.st_uid, status.st_gid,
-                                      text};
+                                      std::string(list, std::max<ssize_t>(size, 0)), text};
   }
   return folder;
 }
