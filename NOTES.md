@@ -28,6 +28,7 @@ a range is asked for by confidence or by size.
     of builds is never refused.
 12. The launcher never changes or removes a file that was already there, apart from the history that
     it was given. One that's killed leaves a whole history.
+13. Saving keeps a history's permission bits, and never shows its text more widely on the way.
 
 ## Other rules that a user would notice
 - Builds may share a date, and then keep the order given. They can't share a name.
@@ -72,5 +73,8 @@ a range is asked for by confidence or by size.
   link points, and refuses a link that leads nowhere.
 - A launcher waits for any other that has the same history, by locking that file. So it writes a new
   history before the first trial, unless there's neither a trial to make nor a setting to save.
+- A new history's mode comes from the umask. Saving keeps a history's group, its owner if the user may
+  set that, and on Linux its access list. A save is refused if the group can't be kept and its bits
+  differ from everyone else's, since they'd then apply to other people.
 - Each save goes through a new file beside the history, `.launcher-draft-` and a random number. A
   launcher that's killed may leave one, which no later launcher removes.

@@ -285,5 +285,6 @@ as it's read.
 - The C++ wrapper, including several threads that read one search.
 - The launcher, including several that share a history, one that's killed, and a history that's
   behind a link or is another archive's. Its folder is watched at each system call, to see that no
-  other file changes. It doesn't sync its file, so a power cut may damage that. On a disk with no hard
-  links, two launchers that begin one new history at the same instant may lose trials.
+  other file changes, and that none is more open than the history. It doesn't sync its file, so a
+  power cut may damage that. On a disk with no hard links, two launchers that begin one new history at
+  the same instant may lose trials.

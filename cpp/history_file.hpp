@@ -6,6 +6,10 @@
 #include <sys/file.h>
 #include <sys/stat.h>
 #include <unistd.h>
+#ifdef __linux__
+#include <linux/limits.h>
+#include <sys/xattr.h>
+#endif
 
 #include <cerrno>
 #include <cstdio>
@@ -53,12 +57,12 @@ class Draft {
  public:
   Descriptor file;
 
-  explicit Draft(const std::filesystem::path &history) : history_(history) {
+  Draft(const std::filesystem::path &history, mode_t mode) : history_(history) {
     std::random_device random;
     do {
       uint64_t number = uint64_t(random()) << 32 | random();
       path_ = history.parent_path() / (".launcher-draft-" + std::to_string(number));
-    } while (!file.open(path_, O_WRONLY | O_CREAT | O_EXCL, 0666) && errno == EEXIST);
+    } while (!file.open(path_, O_WRONLY | O_CREAT | O_EXCL, mode) && errno == EEXIST);
     check(file.number >= 0, "can't write", history_);
   }
 
@@ -77,6 +81,21 @@ class Draft {
     check(close(dup(file.number)) == 0, "can't write", history_);
   }
 
+  // Opens the draft to the same people as the history. The mode comes last, since the group and the
+  // access list decide whom it applies to.
+  void copy_access(const Descriptor &history) {
+    struct stat was;
+    check(fstat(history.number, &was) == 0, "can't read", history_);
+
+    // Only root can give a file away. The group doesn't matter if it's treated as everyone else is.
+    bool keeps_group = fchown(file.number, was.st_uid, was.st_gid) == 0 ||
+                       fchown(file.number, -1, was.st_gid) == 0;
+    bool is_group_special = (was.st_mode >> 3 & 7) != (was.st_mode & 7);
+    check(keeps_group || !is_group_special, "can't keep the group of", history_);
+    check(copy_access_list(history), "can't keep the access list of", history_);
+    check(fchmod(file.number, was.st_mode & 07777) == 0, "can't keep the mode of", history_);
+  }
+
   // Unlike a rename, a link can't replace a history that another launcher has just begun. The
   // rename is for a disk that has no links.
   void begin_history() {
@@ -89,6 +108,20 @@ class Draft {
   }
 
  private:
+  // If the history has no list, the draft mustn't keep one that it got from its folder.
+  bool copy_access_list([[maybe_unused]] const Descriptor &history) {
+#ifdef __linux__
+    const char *name = "system.posix_acl_access";
+    std::string list(XATTR_SIZE_MAX, '\0');
+    ssize_t size = fgetxattr(history.number, name, list.data(), list.size());
+    if (size >= 0) return fsetxattr(file.number, name, list.data(), size, 0) == 0;
+    if (errno != ENODATA) return errno == ENOTSUP;
+    return fremovexattr(file.number, name) == 0 || errno == ENODATA;
+#else
+    return true;
+#endif
+  }
+
   std::filesystem::path history_, path_;
 };
 
@@ -106,7 +139,7 @@ class HistoryFile {
 
   // Makes the file, unless another launcher does so first.
   void begin(const std::string &text) const {
-    Draft draft(path_);
+    Draft draft(path_, 0666);
     draft.write(text);
     draft.begin_history();
   }
@@ -132,11 +165,12 @@ class HistoryFile {
     return std::string(std::istreambuf_iterator<char>(file), {});
   }
 
-  // The rename means that a launcher that's killed here leaves the last history whole. The draft is
-  // locked first, so that the turn passes to it with no gap.
+  // The rename means that a launcher that's killed here leaves the last history whole. The draft
+  // begins private, and is locked before the rename so that the turn passes to it with no gap.
   void save(const std::string &text) {
-    Draft draft(path_);
+    Draft draft(path_, S_IRUSR);
     draft.write(text);
+    draft.copy_access(locked_);
     check(flock(draft.file.number, LOCK_EX) == 0, "can't lock", path_);
     draft.replace_history();
     std::swap(locked_.number, draft.file.number);
