@@ -88,6 +88,26 @@ for bad in '' ten 2.5 99999999999999999999; do expect_status 2 --strays "$bad"; 
 expect_status 2 --strays
 expect_status 2 --strays 10 20 30
 
+# Usage: expect_usage ARGUMENTS. The launcher has to give just its usage line, and write nothing.
+mkdir "$work/empty"
+launcher=$PWD/$out/launcher
+expect_usage() {
+  status=0
+  said=$(cd "$work/empty" && "$launcher" "$@" 2>&1) || status=$?
+  if [ $status != 2 ] || [ -n "$(ls -A "$work/empty")" ] ||
+    [ "$said" != 'usage: launcher [--strays N] HISTORY_FILE [MAX_TRIALS]' ]; then
+    echo "wasn't refused with the usage line: $*" >&2
+    exit 1
+  fi
+}
+
+expect_usage --help
+expect_usage -h 0
+expect_usage --strays=10 20
+(cd "$work" && "$launcher" ./-odd 2) | grep '^Paused after 2 trials'
+$out/launcher "$work/-odd" 0 | grep '^Paused after 2 trials'
+$out/launcher "$work/s.json" 20 --strays 10 | grep 'one run in 10)'
+
 # Trials that are made through a link are saved in the history that it points to.
 $out/launcher "$work/target.json" 20 > /dev/null
 ln -s target.json "$work/link.json"
