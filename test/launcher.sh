@@ -104,6 +104,20 @@ expect_usage() {
 expect_usage --help
 expect_usage -h 0
 expect_usage --strays=10 20
+
+# Whatever follows the dash, it can't stand for any part of a good command, or be added to one.
+for option in - -- -0 -5 -x --x --stray --strays= --strays10 --STRAYS -strays '- a' -/a --a.json; do
+  for command in @ '@ 0' '@ 2' 'h @' '@ h' '@ h 2' 'h @ 2' 'h 2 @' '@ 10 h' 'h @ 10' \
+    '--strays 10 @' '@ --strays 10' '@ 2 --strays 10' 'h --strays 10 @'; do
+    set --
+    for word in $command; do
+      if [ "$word" = @ ]; then set -- "$@" "$option"; else set -- "$@" "$word"; fi
+    done
+    expect_usage "$@"
+  done
+done
+
+# A history can still have such a name.
 (cd "$work" && "$launcher" ./-odd 2) | grep '^Paused after 2 trials'
 $out/launcher "$work/-odd" 0 | grep '^Paused after 2 trials'
 $out/launcher "$work/s.json" 20 --strays 10 | grep 'one run in 10)'
