@@ -39,6 +39,9 @@ About 38% of runs crash, not counting strays.
 Crashes put down as strays: 4 (allowing for one run in 10)
 ```
 
+Any other argument that begins with `-` gives the usage line and exit status 2, so name such a history
+as `./-name`. Saving keeps a history's permission bits, and changes no other file.
+
 ## Use it
 
 Include cpp/nightly.hpp, and link as above.

@@ -109,6 +109,7 @@ static std::optional<Options> parse_options(int count, char **arguments) {
   std::vector<const char *> rest;
   for (int at = 1; at < count; at++) {
     if (std::strcmp(arguments[at], "--strays") != 0) {
+      if (arguments[at][0] == '-') return std::nullopt;
       rest.push_back(arguments[at]);
     } else if (++at == count || !parse_number(arguments[at], options.stray_rarity.emplace())) {
       return std::nullopt;
