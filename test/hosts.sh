@@ -11,3 +11,6 @@ $out/tests
 
 compile hunts
 $out/hunts
+
+compile low_memory
+$out/low_memory
