@@ -29,6 +29,7 @@ a range is asked for by confidence or by size.
 12. The launcher never changes or removes a file that was already there, apart from the history that
     it was given. One that's killed leaves a whole history.
 13. Saving keeps a history's permission bits, and never shows its text more widely on the way.
+14. A search that could be saved before a question failed can still be saved after it.
 
 ## Other rules that a user would notice
 - Builds may share a date, and then keep the order given. They can't share a name.
@@ -63,6 +64,8 @@ a range is asked for by confidence or by size.
 - There's still a suggestion once the range is settled, for a caller who wants more confidence.
 - A search's builds are fixed, also when it's resumed. To add some, begin a new search and record the
   old one's history in it, at each build's new position.
+- With glibc, a call that runs out of memory also returns the process's free memory to the system, by
+  `malloc_trim`.
 - A history with a field that this version doesn't know is refused, since saving it again would lose
   that field.
 - A history has a `stray_rarity` only while that's set, so the version before strays can read it once

@@ -77,8 +77,11 @@ nightly::Report hunt() {
 | `save()`, `Search::resume(text)` | Write and read the builds, the settings and every trial, as JSON. |
 | `builds()`, `history()`, `runs()` | Give the builds, the trials in order, and each build's crashes and clean runs. |
 
-A bad argument or an unreadable history throws `nightly::Error`, and changes nothing. Running out of
-memory throws one too, with the message "Memory".
+A bad argument or an unreadable history throws `nightly::Error`, and changes nothing. Any call that
+runs out of memory throws one too, with the message "Memory". A question, which is any `const` method,
+then leaves as much free as there was, so a search that could be saved still can be. A failed `record`
+or `set_stray_rarity` costs none either. **But making or resuming a search can still cost memory when
+it fails,** since what it had taken by then isn't given back.
 
 - **Allow for strays, or record only the crash that you're chasing.** With the setting off, one crash
   is taken as proof that a build has the fault.
@@ -88,7 +91,7 @@ memory throws one too, with the message "Memory".
   so if your archive has dropped an old nightly since, each would be taken for another build's.
 
 With ten years of nightlies, a suggestion takes about 3 ms. With 100,000 builds and a million trials,
-it takes 0.2 to 0.3 s, in a process of about 110 MB, and a report takes 0.1 s. That's with strays or
+it takes 0.2 to 0.3 s, in a process of about 120 MB, and a report takes 0.1 s. That's with strays or
 without. With strays and the largest `rarity`, a suggestion takes up to 1.5 s.
 
 ## When there's no time to finish
@@ -123,7 +126,7 @@ range.
 - **A range that passes that rule can still be unlikely.** Among ten daily builds, with two clean runs
   each of the last two, a K of 1 gives "in no build" at 14%, since no other start does better.
 
-Among 100,000 builds with a million trials it takes about 0.1 s whatever K is, or 0.45 s at the
+Among 100,000 builds with a million trials it takes about 0.1 s whatever K is, or 0.4 s at the
 largest `rarity`.
 
 ## How far to trust the confidence
@@ -285,7 +288,8 @@ as it's read.
   to the largest.
 - That a malformed history is refused, that one from before strays resumes with them off, and that
   `history()` gives every trial.
-- The C++ wrapper, including several threads that read one search.
+- The C++ wrapper, including several threads that read one search, and every call running out of
+  memory at each block that it asks for. A real limit on the process was only tried by hand, with glibc.
 - The launcher, including several that share a history, one that's killed, and a history that's
   behind a link or is another archive's. Its folder is watched at each system call, to see that no
   other file changes, and that none is more open than the history. It doesn't sync its file, so a

@@ -1,13 +1,18 @@
 // The C++17 interface of the library. It frees what the library returns, and throws nightly::Error
-// for a call that's refused. nightly.h, which the build writes, documents each call.
+// for a call that's refused or runs out of memory. nightly.h, which the build writes, documents
+// each call.
 #pragma once
 
 #include <cstdint>
 #include <memory>
+#include <new>
 #include <optional>
 #include <stdexcept>
 #include <string>
 #include <vector>
+#ifdef __GLIBC__
+#include <malloc.h>
+#endif
 
 // Without this the C types have hidden visibility, and GCC warns about each class that holds one.
 #ifndef STET_HIDES_NOTHING
@@ -58,19 +63,53 @@ struct Report {
 
 namespace detail {
 
+// Throwing a copy of this takes no memory, where making an error would.
+inline const Error out_of_memory("Memory");
+
+// Whatever takes memory runs inside this, so that a lack of it is always an Error.
+template <class Work>
+auto with_one_error(Work work) {
+  try {
+    return work();
+  } catch (const std::bad_alloc &) {
+#ifdef __GLIBC__
+    // Otherwise glibc keeps what the call has freed, and that counts against the process's limit.
+    malloc_trim(0);
+#endif
+    throw out_of_memory;
+  }
+}
+
 // Makes a call through its `try` form, so that an argument such as February 30 throws, where the
-// plain form would abort the process. With no heap of its own, a search outlives such a call.
+// plain form would abort the process.
 template <class Result, class Function, class... Arguments>
-Result call(Function function, Arguments... arguments) {
+Result call(nightly_Heap *heap, Function function, Arguments... arguments) {
   Result result;
-  if (function(nullptr, arguments..., &result) != nightly_RETURNED) throw Error(nightly_stopped());
+  nightly_TryStatus status = function(heap, arguments..., &result);
+  if (status == nightly_OUT_OF_MEMORY) throw std::bad_alloc();
+  if (status != nightly_RETURNED) throw Error(nightly_stopped());
   return result;
 }
 
-// Frees a value that the library made when the guard that's returned goes out of scope.
-template <class T>
-auto drop_later(T &value, void (*drop)(T *)) {
-  return std::unique_ptr<T, void (*)(T *)>(&value, drop);
+// A call that stops leaks what it held, unless it has a heap, and then it loses all of that heap.
+// So a search is made and changed with none, and each question has one to itself.
+constexpr nightly_Heap *no_heap = nullptr;
+
+struct Scratch {
+  nightly_Heap heap{};
+
+  Scratch() = default;
+  Scratch(const Scratch &) = delete;
+  ~Scratch() { nightly_free_heap(&heap); }
+};
+
+// Makes a call that changes nothing. `convert` copies the answer out, before its heap is freed.
+template <class Result, class Convert, class Function, class... Arguments>
+auto ask(Convert convert, Function function, Arguments... arguments) {
+  return with_one_error([&] {
+    Scratch scratch;
+    return convert(call<Result>(&scratch.heap, function, arguments...));
+  });
 }
 
 template <class OrNone>
@@ -78,22 +117,44 @@ auto to_optional(const OrNone &maybe) {
   return maybe.is_some ? std::optional(maybe.value) : std::nullopt;
 }
 
-inline std::string into_string(nightly_Text text) {
-  auto guard = drop_later(text, nightly_drop_Text);
-  return {text.data, text.size};
+inline std::string to_string(const nightly_Text &text) { return {text.data, text.size}; }
+
+template <class List>
+auto to_vector(const List &list) {
+  return std::vector(list.data, list.data + list.size);
 }
 
-[[noreturn]] inline void refuse(nightly_Problem problem) {
-  auto guard = drop_later(problem, nightly_drop_Problem);
-  throw Error(into_string(call<nightly_Text>(nightly_try_Problem_message, &problem)));
+[[noreturn]] inline void refuse(const nightly_Problem &problem) {
+  throw Error(ask<nightly_Text>(to_string, nightly_try_Problem_message, &problem));
 }
 
-inline Report into_report(nightly_ReportOrProblem result) {
+// A problem that was made with no heap has to be freed by itself.
+[[noreturn]] inline void refuse_and_drop(nightly_Problem problem) {
+  std::unique_ptr<nightly_Problem, void (*)(nightly_Problem *)> guard(&problem,
+                                                                      nightly_drop_Problem);
+  refuse(problem);
+}
+
+inline Report to_report(const nightly_ReportOrProblem &result) {
   if (result.kind == nightly_ReportOrProblem_failed) refuse(result.failed);
 
   const nightly_Report &report = result.ok;
   return {to_optional(report.last_good), to_optional(report.first_bad), report.confidence,
           to_optional(report.crash_rate), report.is_settled, report.strays};
+}
+
+inline std::optional<Suggestion> to_suggestion(const nightly_SuggestionOrNoneOrProblem &result) {
+  if (result.kind == nightly_SuggestionOrNoneOrProblem_failed) refuse(result.failed);
+  return to_optional(result.ok);
+}
+
+// Makes a call that changes a search.
+template <class Function, class... Arguments>
+void change(Function function, Arguments... arguments) {
+  with_one_error([&] {
+    auto result = call<nightly_NothingOrProblem>(no_heap, function, arguments...);
+    if (result.kind == nightly_NothingOrProblem_failed) refuse_and_drop(result.failed);
+  });
 }
 
 }  // namespace detail
@@ -103,33 +164,36 @@ inline Report into_report(nightly_ReportOrProblem result) {
 class Search {
  public:
   explicit Search(const std::vector<Build> &builds, int64_t rarity = nightly_default_rarity) {
-    std::vector<nightly_Build> lent;
-    for (const Build &build : builds) {
-      lent.push_back({{build.name.data(), build.name.size(), 0}, build.date});
-    }
-    nightly_BuildSlice slice{lent.data(), lent.size()};
-    adopt(detail::call<nightly_SearchOrProblem>(nightly_try_Search_new, slice, rarity));
+    detail::with_one_error([&] {
+      std::vector<nightly_Build> lent;
+      for (const Build &build : builds) {
+        lent.push_back({{build.name.data(), build.name.size(), 0}, build.date});
+      }
+      make(nightly_try_Search_new, nightly_BuildSlice{lent.data(), lent.size()}, rarity);
+    });
   }
 
   static Search resume(const std::string &saved) {
     nightly_Bytes bytes{reinterpret_cast<const uint8_t *>(saved.data()), saved.size()};
     Search search;
-    search.adopt(detail::call<nightly_SearchOrProblem>(nightly_try_Search_resume, bytes));
+    detail::with_one_error([&] { search.make(nightly_try_Search_resume, bytes); });
     return search;
   }
 
   std::string save() const {
-    return detail::into_string(detail::call<nightly_Text>(nightly_try_Search_save, handle()));
+    return detail::ask<nightly_Text>(detail::to_string, nightly_try_Search_save, handle());
   }
 
   std::vector<Build> builds() const {
-    nightly_BuildSlice lent = nightly_Search_builds(handle());
-    std::vector<Build> builds;
-    for (size_t at = 0; at < lent.size; at++) {
-      const nightly_Build &build = lent.data[at];
-      builds.push_back({{build.name.data, build.name.size}, build.date});
-    }
-    return builds;
+    return detail::with_one_error([&] {
+      nightly_BuildSlice lent = nightly_Search_builds(handle());
+      std::vector<Build> builds;
+      builds.reserve(lent.size);
+      for (size_t at = 0; at < lent.size; at++) {
+        builds.push_back({detail::to_string(lent.data[at].name), lent.data[at].date});
+      }
+      return builds;
+    });
   }
 
   std::optional<int64_t> stray_rarity() const {
@@ -141,58 +205,53 @@ class Search {
     nightly_IntOrNone setting{};
     setting.is_some = one_in.has_value();
     setting.value = one_in.value_or(0);
-    auto result = detail::call<nightly_NothingOrProblem>(nightly_try_Search_set_stray_rarity,
-                                                         handle(), setting);
-    if (result.kind == nightly_NothingOrProblem_failed) detail::refuse(result.failed);
+    detail::change(nightly_try_Search_set_stray_rarity, handle(), setting);
   }
 
   std::vector<Trial> history() const {
-    nightly_TrialSlice lent = nightly_Search_history(handle());
-    std::vector<Trial> trials;
-    for (size_t at = 0; at < lent.size; at++) {
-      trials.push_back({lent.data[at].build, Outcome(lent.data[at].outcome)});
-    }
-    return trials;
+    return detail::with_one_error([&] {
+      nightly_TrialSlice lent = nightly_Search_history(handle());
+      std::vector<Trial> trials;
+      trials.reserve(lent.size);
+      for (size_t at = 0; at < lent.size; at++) {
+        trials.push_back({lent.data[at].build, Outcome(lent.data[at].outcome)});
+      }
+      return trials;
+    });
   }
 
   void record(int64_t build, Outcome outcome) {
-    auto result = detail::call<nightly_NothingOrProblem>(nightly_try_Search_record, handle(), build,
-                                                         nightly_Outcome(outcome));
-    if (result.kind == nightly_NothingOrProblem_failed) detail::refuse(result.failed);
+    detail::change(nightly_try_Search_record, handle(), build, nightly_Outcome(outcome));
   }
 
   std::vector<Runs> runs() const {
-    auto runs = detail::call<nightly_RunsList>(nightly_try_Search_runs, handle());
-    auto guard = detail::drop_later(runs, nightly_drop_RunsList);
-    return {runs.data, runs.data + runs.size};
+    return detail::ask<nightly_RunsList>(detail::to_vector<nightly_RunsList>,
+                                         nightly_try_Search_runs, handle());
   }
 
   std::vector<double> chances() const {
-    auto chances = detail::call<nightly_F64List>(nightly_try_Search_chances, handle());
-    auto guard = detail::drop_later(chances, nightly_drop_F64List);
-    return {chances.data, chances.data + chances.size};
+    return detail::ask<nightly_F64List>(detail::to_vector<nightly_F64List>,
+                                        nightly_try_Search_chances, handle());
   }
 
   Report report(double confidence) const {
-    return detail::into_report(
-        detail::call<nightly_ReportOrProblem>(nightly_try_Search_report, handle(), confidence));
+    return detail::ask<nightly_ReportOrProblem>(detail::to_report, nightly_try_Search_report,
+                                                handle(), confidence);
   }
 
   // Reports the likeliest range of at most `max_starts` starts, which may be settled while it's
   // still unlikely. It throws if the runs so far can't back up a range that short, or if a single
   // start is likelier than that whole range.
   Report report_likeliest(int64_t max_starts) const {
-    return detail::into_report(detail::call<nightly_ReportOrProblem>(
-        nightly_try_Search_report_likeliest, handle(), max_starts));
+    return detail::ask<nightly_ReportOrProblem>(
+        detail::to_report, nightly_try_Search_report_likeliest, handle(), max_starts);
   }
 
   std::optional<Suggestion> next_trial(const std::vector<double> &fetch_minutes,
                                        double run_minutes) const {
     nightly_F64Slice quotes{fetch_minutes.data(), fetch_minutes.size()};
-    auto result = detail::call<nightly_SuggestionOrNoneOrProblem>(nightly_try_Search_next_trial,
-                                                                  handle(), quotes, run_minutes);
-    if (result.kind == nightly_SuggestionOrNoneOrProblem_failed) detail::refuse(result.failed);
-    return detail::to_optional(result.ok);
+    return detail::ask<nightly_SuggestionOrNoneOrProblem>(
+        detail::to_suggestion, nightly_try_Search_next_trial, handle(), quotes, run_minutes);
   }
 
  private:
@@ -205,13 +264,18 @@ class Search {
     }
   };
 
-  void adopt(nightly_SearchOrProblem made) {
-    if (made.kind == nightly_SearchOrProblem_failed) detail::refuse(made.failed);
-    handle_.reset(new nightly_Search(made.ok));
+  // The room for the handle comes first, so that a search is never made and then lost.
+  template <class Function, class... Arguments>
+  void make(Function function, Arguments... arguments) {
+    auto room = std::make_unique<nightly_Search>();
+    auto made = detail::call<nightly_SearchOrProblem>(detail::no_heap, function, arguments...);
+    if (made.kind == nightly_SearchOrProblem_failed) detail::refuse_and_drop(made.failed);
+    *room = made.ok;
+    handle_.reset(room.release());
   }
 
   nightly_Search *handle() const {
-    if (!handle_) throw Error("the search was moved");
+    if (!handle_) detail::with_one_error([] { throw Error("the search was moved"); });
     return handle_.get();
   }
 
