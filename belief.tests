@@ -1,5 +1,5 @@
 import ./nightly { Search }
-import ./samples { Case, Trials, builds_on, nightlies, repeat, with_strays }
+import ./samples { Case, Trials, builds_on, nightlies, repeat, searched }
 
 test "the chances are those of a plain table of starts and rates" (
   case: Case,
@@ -93,7 +93,7 @@ test "a build that thousands of clean runs spoke for is blamed as soon as it cra
 }
 
 test "one crash may be a stray, so it may still be that no build has the fault" {
-  chances = with_strays(2, [(1, 1, 0)]).chances()
+  chances = searched(2, [(1, 1, 0)], stray_rarity: 100).chances()
   expect chances.map(chance => chance.to_fixed(4)) == ["0.4876", "0.4876", "0.0247"]
 }
 
@@ -109,8 +109,8 @@ test "a crash counts against a start by at most the strays' rarity" (
 }
 
 test "with strays, thousands of crashes rule out no start, and overflow no chance" {
-  var search = with_strays(4, [(0, 0, 5000), (1, 5000, 0), (3, 5000, 0)])
-  search.set_stray_rarity(each(2, 100, 1_000_000))
+  one_in = each(2, 100, 1_000_000)
+  search = searched(4, [(0, 0, 5000), (1, 5000, 0), (3, 5000, 0)], stray_rarity: one_in)
   tiny = F64.smallest_normal()
   expect search.chances() == [tiny, 1.0, tiny, tiny, tiny]
 }

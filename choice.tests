@@ -1,10 +1,10 @@
 import random
 import ./model { Model }
 import ./nightly { Search }
-import ./samples { Case, Trials, builds_on, nightlies, repeat, with_strays }
+import ./samples { Case, Trials, builds_on, nightlies, repeat, searched }
 
 // The crash is frequent, and began in one of builds 1 to 8.
-fn bracketed() -> Search {
+fn crashing_every_time() -> Search {
   var search = Search.new(nightlies(9))
   repeat(edit search, 8, :crash, 30)
   repeat(edit search, 0, :clean, 10)
@@ -16,20 +16,20 @@ fn quotes(at_hand: [Int], minutes: F64) -> List<F64> {
 }
 
 test "a frequent crash is bisected" {
-  expect bracketed().next_trial(quotes([], 5.0), 1.0)?.build == 4
+  expect crashing_every_time().next_trial(quotes([], 5.0), 1.0)?.build == 4
 }
 
 test "a build at hand is preferred only while fetching is slow" {
-  expect bracketed().next_trial(quotes([2], 5.0), 1.0)?.build == 2
-  expect bracketed().next_trial(quotes([2], 0.1), 1.0)?.build == 4
+  expect crashing_every_time().next_trial(quotes([2], 5.0), 1.0)?.build == 2
+  expect crashing_every_time().next_trial(quotes([2], 0.1), 1.0)?.build == 4
 }
 
 test "a build at hand that has nothing more to tell is passed over" {
-  expect bracketed().next_trial(quotes([0, 8], 600.0), 1.0)?.build == 4
+  expect crashing_every_time().next_trial(quotes([0, 8], 600.0), 1.0)?.build == 4
 }
 
 test "an unusable build isn't suggested, until it has run" {
-  var search = bracketed()
+  var search = crashing_every_time()
   for build in 0..9 { search.record(build, :unusable) }
   expect search.next_trial(quotes([], 5.0), 1.0) is none
 
@@ -56,7 +56,7 @@ test "a tie between plans that do teach something goes to the shorter" {
 }
 
 test "costs that make no sense are refused" {
-  search = bracketed()
+  search = crashing_every_time()
   expect search.next_trial([1.0], 1.0) fails :wrong_quote_count
   bad = each(-1.0, F64.nan(), F64.infinity())
   expect search.next_trial(quotes([0, 1], bad), 1.0) fails :bad_quote(2)
@@ -78,13 +78,13 @@ test "the unit of time doesn't change the suggestion" {
 }
 
 test "a time that's too long for a float is given as the longest that there is" {
-  expect bracketed().next_trial(quotes([], 1e308), 1e308)?.minutes == F64.max_value()
+  expect crashing_every_time().next_trial(quotes([], 1e308), 1e308)?.minutes == F64.max_value()
 }
 
 test "one enormous quote doesn't hide the differences among the rest" {
   var fetch_minutes = quotes([], 5e-300)
   fetch_minutes[each(0, 1, 7)] = F64.max_value()
-  expect bracketed().next_trial(fetch_minutes, 1e-300)?.build == 4
+  expect crashing_every_time().next_trial(fetch_minutes, 1e-300)?.build == 4
 }
 
 test "a build with nothing to tell is passed over, however cheap it is to run" {
@@ -98,7 +98,7 @@ test "a build with nothing to tell is passed over, however cheap it is to run" {
 }
 
 test "a build whose chance is too small for a float is passed over too" {
-  var search = bracketed()
+  var search = crashing_every_time()
   repeat(edit search, 8, :crash, 5000)
   repeat(edit search, 0, :clean, 5000)
   expect search.chances()[0] == F64.smallest_normal()
@@ -106,7 +106,7 @@ test "a build whose chance is too small for a float is passed over too" {
 }
 
 test "a caller who wants nearly certain confidence is still sent to the right build" {
-  var search = bracketed()
+  var search = crashing_every_time()
   repeat(edit search, 7, :clean, each(20, 200))
   expect search.next_trial(quotes([], 5.0), 1.0)?.build == 7
 }
@@ -225,7 +225,7 @@ test "by the model, no usable build teaches more per minute" (
 }
 
 test "a build whose one crash may be a stray is run again" {
-  var search = with_strays(10, [(1, 1, 0), (9, 10, 30)])
+  var search = searched(10, [(1, 1, 0), (9, 10, 30)], stray_rarity: 100)
   fetch_minutes = List.filled_by(10, build => if build is 1 | 9 { 0.0 } else { 8.0 })
   next = search.next_trial(fetch_minutes, 1.0) else panic("every build is usable")
   expect next.build == 1 and next.max_runs == 8
@@ -238,8 +238,8 @@ test "a build whose one crash may be a stray is run again" {
 
 test "with strays, a build that's surely good or surely bad is passed over, however cheap" {
   count = each(3, 9, 1000)
-  var search = with_strays(count, [(0, 0, 500), (count - 1, 500, 0)])
-  search.set_stray_rarity(each(2, 100, 1_000_000))
+  one_in = each(2, 100, 1_000_000)
+  search = searched(count, [(0, 0, 500), (count - 1, 500, 0)], stray_rarity: one_in)
 
   fetch_minutes = [0.0] + List.filled(count - 2, 5.0) + [0.0]
   next = search.next_trial(fetch_minutes, each(1e-18, 1e-310)) else panic("every build is usable")

@@ -18,7 +18,7 @@ test "a confidence has to be between 0 and 1" {
 }
 
 // Build 5 crashes half of the time, and build 1 has run clean often enough to be trusted.
-fn bracketed() -> Search {
+fn crashing_half_the_time() -> Search {
   var search = Search.new(nightlies(8))
   repeat(edit search, 5, :crash, 20)
   repeat(edit search, 5, :clean, 20)
@@ -27,7 +27,7 @@ fn bracketed() -> Search {
 }
 
 test "more confidence takes a wider range" {
-  var search = bracketed()
+  var search = crashing_half_the_time()
   repeat(edit search, 4, :clean, 5)
 
   loose = search.report(0.8)
@@ -37,7 +37,7 @@ test "more confidence takes a wider range" {
 }
 
 test "the crash rate is estimated from the builds that have the fault" {
-  rate = bracketed().report(0.95).crash_rate else panic("there was a crash")
+  rate = crashing_half_the_time().report(0.95).crash_rate else panic("there was a crash")
   expect rate.is_near(0.5, 0.02)
 }
 
@@ -72,7 +72,7 @@ test "a crash on every run is reported as no more than 95%" {
 }
 
 test "unusable builds stay in the range together, until one of them runs" {
-  var search = bracketed()
+  var search = crashing_half_the_time()
   for build in 2..=4 { search.record(build, :unusable) }
 
   // Even a range that only has to be right one time in ten doesn't guess among them.
@@ -84,7 +84,7 @@ test "unusable builds stay in the range together, until one of them runs" {
 }
 
 test "when every build is unusable, the range is settled at what the earlier runs showed" {
-  var tried = bracketed(), untried = Search.new(nightlies(8))
+  var tried = crashing_half_the_time(), untried = Search.new(nightlies(8))
   for build in 0..8 {
     tried.record(build, :unusable)
     untried.record(build, :unusable)
@@ -118,7 +118,7 @@ test "two clean runs don't clear the older of two monthly builds of a 1% crash" 
 }
 
 test "a crash on a build that had been cleared moves the range back" {
-  var search = bracketed()
+  var search = crashing_half_the_time()
   search.record(1, :crash)
   report = search.report(0.95)
   expect report.last_good is none and report.first_bad == 1

@@ -1,4 +1,4 @@
-// Builds and searches for the tests to start from, and what they ask of a report's ends.
+// Builds and searches for the tests to start from, and what they ask of a report.
 
 import time { Date }
 import ./belief { Rarity, StrayRarity }
@@ -23,29 +23,46 @@ pub fn repeat(edit search: Search, build: Int, outcome: Outcome, count: Int) {
   for _ in 0..count { search.record(build, outcome) }
 }
 
-// Returns a search among nightlies that allows for a stray in one run in 100. Each of `runs` is a
-// build, its crashes and its clean runs.
-pub fn with_strays(count: Size, runs: [(Int, Int, Int)]) -> Search {
-  var search = Search.new(nightlies(count))
-  search.set_stray_rarity(100)
+// Each of `runs` is a build, its crashes and its clean runs.
+pub fn record_runs(edit search: Search, runs: [(Int, Int, Int)]) {
   for (build, crashes, clean) in runs {
     repeat(edit search, build, :crash, crashes)
     repeat(edit search, build, :clean, clean)
   }
+}
 
+// Returns a search among `count` nightlies, after those runs.
+pub fn searched(count: Size, runs: [(Int, Int, Int)], stray_rarity: Int? = none) -> Search {
+  var search = Search.new(nightlies(count))
+  search.set_stray_rarity(stray_rarity)
+  record_runs(edit search, runs)
   search
 }
 
 pub fn ends(report: Report) -> (Int?, Int?) { (report.last_good, report.first_bad) }
 
-// The rule for the ends among strays, by counting trials. -1 and the number of builds stand for
-// missing ones.
+// The rule for the ends, by counting trials. -1 and the number of builds stand for missing ones.
 pub fn has_enough_runs(search: Search, good: Int, bad: Int) -> Bool {
+  count = search.builds().size
   clean = search.history().filter(trial => trial.outcome == :clean).map(trial => Int(trial.build))
   crashed = search.history().filter(trial => trial.outcome == :crash).map(trial => Int(trial.build))
-  (good == -1 or (clean.has(good) and clean.count(build => good <= build < bad) >= 2))
-    and (bad == search.builds().size
-      or (crashed.has(bad) and crashed.count(build => good < build <= bad) >= 2))
+
+  // Without strays, a range ends at the oldest crash, and so one crash is enough.
+  has_crashes = if search.stray_rarity() is none {
+    bad == (crashed.min() else count)
+  } else {
+    bad == count or (crashed.has(bad) and crashed.count(build => good < build <= bad) >= 2)
+  }
+
+  has_crashes
+    and (good == -1 or (clean.has(good) and clean.count(build => good <= build < bad) >= 2))
+}
+
+pub fn expect_strays_and_crash_rate(report: Report, search: Search, model: Model) {
+  (good, bad) = (report.last_good else -1, report.first_bad else search.builds().size)
+  expect report.strays == search.runs()[..good + 1].sum(runs => Int(runs.crashes))
+  expect (report.crash_rate is none) == (bad == search.builds().size)
+  if report.crash_rate is some(rate) { expect rate.is_near(model.mean_rate(), rate * 1e-9) }
 }
 
 // A generated search. It has few builds, so that its trials often name the same one.

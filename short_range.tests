@@ -1,20 +1,20 @@
 import ./belief { StrayRarity }
 import ./nightly { Search }
 import ./range { Report }
-import ./samples { Case, builds_on, ends, has_enough_runs, nightlies, repeat, with_strays }
-
-fn without_strays(count: Size, runs: [(Int, Int, Int)]) -> Search {
-  var search = with_strays(count, runs)
-  search.set_stray_rarity(none)
-  search
+import ./samples {
+  Case, builds_on, ends, expect_strays_and_crash_rate, has_enough_runs, nightlies, repeat, searched,
 }
 
 fn unfinished() -> Search {
-  without_strays(10, [(1, 0, 10), (2, 0, 4), (3, 0, 3), (4, 0, 3), (5, 2, 6)])
+  searched(10, [(1, 0, 10), (2, 0, 4), (3, 0, 3), (4, 0, 3), (5, 2, 6)])
 }
 
 fn unfinished_among_strays() -> Search {
-  with_strays(10, [(2, 0, 20), (3, 0, 20), (4, 2, 28), (5, 2, 8), (6, 5, 15), (9, 10, 30)])
+  searched(
+    10,
+    [(2, 0, 20), (3, 0, 20), (4, 2, 28), (5, 2, 8), (6, 5, 15), (9, 10, 30)],
+    stray_rarity: 100,
+  )
 }
 
 test "a shorter range has less confidence, and may be settled all the same" {
@@ -49,7 +49,7 @@ test "an unusable build settles the likeliest range, and changes nothing else" {
 }
 
 test "that no build has the fault counts as a start" {
-  search = without_strays(10, [(8, 0, 20), (9, 0, 100)])
+  search = searched(10, [(8, 0, 20), (9, 0, 100)])
   one = search.report_likeliest(1)
   expect ends(one) == (9, none) and one.confidence.to_fixed(4) == "0.4860"
   expect one.crash_rate is none and one.is_settled
@@ -68,8 +68,7 @@ test "a size below 1 is refused, and asking changes nothing" {
 }
 
 test "builds that never ran aren't told apart to make a range short enough" {
-  var search = without_strays(10, [(1, 0, 20), (5, 5, 0)])
-  search.set_stray_rarity(each(none, 100))
+  var search = searched(10, [(1, 0, 20), (5, 5, 0)], stray_rarity: each(none, 100))
   if each(false, true) {
     for build in 2..5 { search.record(build, :unusable) }
   }
@@ -85,8 +84,7 @@ test "with no trials, the only range is everything" {
 }
 
 test "one clean run doesn't clear a build to make a range short enough" {
-  var search = without_strays(10, [(2, 0, 1), (4, 0, 1), (5, 5, 0)])
-  search.set_stray_rarity(each(none, 100))
+  var search = searched(10, [(2, 0, 1), (4, 0, 1), (5, 5, 0)], stray_rarity: each(none, 100))
   expect search.report_likeliest(2) fails :no_range_so_short(2)
   expect ends(search.report_likeliest(3)) == (2, 5)
 
@@ -95,7 +93,7 @@ test "one clean run doesn't clear a build to make a range short enough" {
 }
 
 test "among strays, one crash alone doesn't give a short range its first bad build" {
-  var search = with_strays(10, [(4, 0, 20), (5, 1, 0)])
+  var search = searched(10, [(4, 0, 20), (5, 1, 0)], stray_rarity: 100)
   expect search.report_likeliest(5) fails :no_range_so_short(5)
   expect ends(search.report_likeliest(6)) == (4, none)
 
@@ -115,7 +113,7 @@ test "a build that never crashed isn't the first bad one, even when the dates fa
 
 // Builds 2 to 5 each have a quarter of the chance, and only "in no build" can be a range by itself.
 test "a range that's almost surely wrong is refused" {
-  search = with_strays(10, [(1, 0, 30), (5, 10, 30), (9, 10, 30)])
+  search = searched(10, [(1, 0, 30), (5, 10, 30), (9, 10, 30)], stray_rarity: 100)
   saved = search.save()
   for size in 1..=3 {
     expect search.report_likeliest(size) fails :unlikely_range(size)
@@ -160,12 +158,12 @@ test "a range may leave out the likeliest start, if it's likelier as a whole" {
 }
 
 test "an unlikely range is reported if no start is likelier" {
-  one = without_strays(10, [(8, 0, 2), (9, 0, 2)]).report_likeliest(1)
+  one = searched(10, [(8, 0, 2), (9, 0, 2)]).report_likeliest(1)
   expect ends(one) == (9, none) and one.confidence.to_fixed(4) == "0.1372"
 }
 
 test "a start is taken in if there's room, though its chance is too small to show" {
-  search = without_strays(4, [(0, 0, 100), (1, 0, 100), (2, 100, 0)])
+  search = searched(4, [(0, 0, 100), (1, 0, 100), (2, 100, 0)])
   expect search.report_likeliest(1).confidence == 1.0
   expect ends(search.report_likeliest(2)) == (0, 2)
   expect ends(search.report_likeliest(3)) == (none, 2)
@@ -208,16 +206,6 @@ test "a chance in units is exactly that chance" (bits: u64) {
   expect in_units(chance).divide_to_float(Integer.from_int(1).shl(1074)) == chance
 }
 
-// Without strays, a range ends at the oldest crash, and so one crash is enough.
-fn may_be_ends(search: Search, good: Int, bad: Int) -> Bool {
-  if search.stray_rarity() is not none { return has_enough_runs(search, good, bad) }
-
-  crashed = search.history().filter(trial => trial.outcome == :crash).map(trial => Int(trial.build))
-  clean = search.history().filter(trial => trial.outcome == :clean).map(trial => Int(trial.build))
-  bad == (crashed.min() else search.builds().size)
-    and (good == -1 or (clean.has(good) and clean.count(build => good <= build < bad) >= 2))
-}
-
 // Most generated searches have a crash in an old build, which would leave few ranges to choose
 // from.
 fn Case.clean_before(self, start: u8) -> Case {
@@ -249,7 +237,7 @@ test "the report is the model's, and no range that's short enough is likelier" (
   var allowed = List<F64>()
   for size in 1..=count + 2 {
     for good in -1..=count - size {
-      if may_be_ends(search, good, good + size) {
+      if has_enough_runs(search, good, good + size) {
         allowed.push(model.chance_within(good + 1, good + size))
       }
     }
@@ -267,13 +255,10 @@ test "the report is the model's, and no range that's short enough is likelier" (
     }
 
     (good, bad) = (report.last_good else -1, report.first_bad else count)
-    expect 1 <= bad - good <= size and may_be_ends(search, good, bad)
+    expect 1 <= bad - good <= size and has_enough_runs(search, good, bad)
     expect report.confidence.is_near(model.chance_within(good + 1, bad), greatest * 1e-9)
     expect report.confidence.is_near(greatest, greatest * 1e-9) and 0.0 < report.confidence <= 1.0
-
-    expect report.strays == search.runs()[..good + 1].sum(runs => Int(runs.crashes))
-    expect (report.crash_rate is none) == (bad == count)
-    if report.crash_rate is some(rate) { expect rate.is_near(model.mean_rate(), rate * 1e-9) }
+    expect_strays_and_crash_rate(report, search, model)
   }
 }
 

@@ -1,11 +1,12 @@
 import ./belief { StrayRarity }
 import ./nightly { Search }
 import ./range { Report }
-import ./samples { Case, builds_on, ends, has_enough_runs, repeat, with_strays }
+import ./samples {
+  Case, builds_on, ends, expect_strays_and_crash_rate, has_enough_runs, repeat, searched,
+}
 
 test "a crash on a build that's mostly clean is put down as a stray, until the setting is off" {
-  var search = with_strays(10, [(1, 1, 29), (4, 0, 30), (5, 10, 30), (9, 10, 30)])
-  search.set_stray_rarity(none)
+  var search = searched(10, [(1, 1, 29), (4, 0, 30), (5, 10, 30), (9, 10, 30)])
   trusting = search.report(0.95)
   expect ends(trusting) == (none, 1) and trusting.strays == 0
 
@@ -23,8 +24,7 @@ test "a crash on a build that's mostly clean is put down as a stray, until the s
 }
 
 test "one crash alone gives no first bad build, however rare strays are" {
-  var search = with_strays(2, [(1, 1, 0)])
-  search.set_stray_rarity(each(100, 1_000_000))
+  search = searched(2, [(1, 1, 0)], stray_rarity: each(100, 1_000_000))
   expect search.report(0.95) == Report {
     last_good: none,
     first_bad: none,
@@ -36,12 +36,12 @@ test "one crash alone gives no first bad build, however rare strays are" {
 }
 
 test "a second crash gives a first bad build" {
-  report = with_strays(2, [(1, 2, 0)]).report(0.95)
+  report = searched(2, [(1, 2, 0)], stray_rarity: 100).report(0.95)
   expect ends(report) == (none, 1) and report.confidence.to_fixed(4) == "0.9995"
 }
 
 test "more confidence can move both ends" {
-  search = with_strays(10, [(3, 0, 30), (4, 2, 8), (5, 10, 30)])
+  search = searched(10, [(3, 0, 30), (4, 2, 8), (5, 10, 30)], stray_rarity: 100)
   loose = search.report(0.95)
   expect ends(loose) == (3, 4) and loose.confidence.to_fixed(4) == "0.9736" and loose.is_settled
   expect loose.strays == 0
@@ -50,7 +50,7 @@ test "more confidence can move both ends" {
 }
 
 test "an unusable build settles the range, and changes nothing else" {
-  var search = with_strays(10, [(1, 1, 29), (4, 0, 15), (6, 10, 30), (9, 10, 30)])
+  var search = searched(10, [(1, 1, 29), (4, 0, 15), (6, 10, 30), (9, 10, 30)], stray_rarity: 100)
   report = search.report(0.95)
   chances = search.chances()
   expect ends(report) == (4, 6) and report.confidence.to_fixed(4) == "0.9636"
@@ -62,7 +62,7 @@ test "an unusable build settles the range, and changes nothing else" {
 }
 
 test "crashes that are only as common as strays blame no build" {
-  report = with_strays(10, [(9, 100, 9900)]).report(0.95)
+  report = searched(10, [(9, 100, 9900)], stray_rarity: 100).report(0.95)
   expect ends(report) == (9, none) and report.confidence.to_fixed(4) == "0.9998"
   expect report.crash_rate is none and report.is_settled and report.strays == 100
 }
@@ -88,7 +88,8 @@ test "an end's second run may be on a build between the ends, but not on one out
 
 // The owner chose to keep this limit. No run of a usable build can give build 4 a second crash.
 test "a range that leans on a stray stays unsettled, unless more confidence is asked for" {
-  var search = with_strays(10, [(2, 0, 1000), (3, 10, 990), (4, 1, 0), (8, 1000, 0)])
+  var search =
+    searched(10, [(2, 0, 1000), (3, 10, 990), (4, 1, 0), (8, 1000, 0)], stray_rarity: 100)
   for build in 4..8 { search.record(build, :unusable) }
 
   loose = search.report(0.95)
@@ -117,10 +118,7 @@ test "the report is the model's, and no other range would be better" (
   (good, bad) = (report.last_good else -1, report.first_bad else count)
   expect has_enough_runs(search, good, bad) and report.confidence >= wanted
   expect report.confidence.is_near(model.chance_within(good + 1, bad), 1e-9)
-
-  expect report.strays == search.runs()[..good + 1].sum(runs => Int(runs.crashes))
-  expect (report.crash_rate is none) == (bad == count)
-  if report.crash_rate is some(rate) { expect rate.is_near(model.mean_rate(), rate * 1e-9) }
+  expect_strays_and_crash_rate(report, search, model)
 
   for other_bad in 0..=count {
     for other_good in -1..other_bad {
