@@ -1,5 +1,5 @@
 import ./nightly { Search }
-import ./samples { Case, builds_on, nightlies, repeat }
+import ./samples { Case, builds_on, ends, nightlies, repeat, searched }
 
 test "with no trials, the range is everything" {
   expect Search.new(nightlies(5)).report(0.5) == Report {
@@ -94,6 +94,31 @@ test "when every build is unusable, the range is settled at what the earlier run
   expect narrow.last_good == 1 and narrow.first_bad == 5 and narrow.is_settled
   wide = untried.report(0.95)
   expect wide.last_good is none and wide.first_bad is none and wide.is_settled
+}
+
+test "an outage settles a hunt, even once it's resumed, until somebody runs a build" {
+  var stopped = searched(10, [(1, 0, 20), (7, 10, 10)])
+  for build in 0..10 { stopped.record(build, :unusable) }
+
+  var search = Search.resume(stopped.save())
+  expect ends(search.report(0.95)) == (1, 7) and search.report(0.95).is_settled
+  expect search.next_trial([8.0; 10], 1.0) is none
+
+  search.record(4, :clean)
+  expect ends(search.report(0.95)) == (1, 7) and not search.report(0.95).is_settled
+  next = search.next_trial([8.0; 10], 1.0) else panic("build 4 is usable")
+  expect next.build == 4 and next.max_runs == 4
+  expect next.bits.to_fixed(4) == "0.7196" and next.minutes.to_fixed(3) == "11.324"
+}
+
+test "the same clean runs clear builds or not, depending on the rarity" {
+  var rare = Search.new(nightlies(11), 4000)
+  repeat(edit rare, 9, :clean, 800)
+  expect ends(rare.report(0.95)) == (none, none)
+
+  usual = searched(11, [(9, 0, 800)]).report(0.95)
+  expect ends(usual) == (9, none) and usual.confidence.to_fixed(4) == "0.9914"
+  expect not usual.is_settled
 }
 
 test "one clean run doesn't clear a build, even when the dates favor the next" {

@@ -2,7 +2,8 @@ import ./belief { StrayRarity }
 import ./nightly { Search }
 import ./range { Report }
 import ./samples {
-  Case, builds_on, ends, expect_strays_and_crash_rate, has_enough_runs, nightlies, repeat, searched,
+  Case, builds_on, ends, expect_strays_and_crash_rate, has_enough_runs, nightlies, record_runs,
+  repeat, searched,
 }
 
 fn unfinished() -> Search {
@@ -167,6 +168,46 @@ test "a start is taken in if there's room, though its chance is too small to sho
   expect search.report_likeliest(1).confidence == 1.0
   expect ends(search.report_likeliest(2)) == (0, 2)
   expect ends(search.report_likeliest(3)) == (none, 2)
+}
+
+// No build has run twice, so each end needs a run of another build.
+fn single_runs() -> Search {
+  var search = Search.new(builds_on([0, 0, 0, 1, 1, 2, 2, 2, 3, 3]))
+  record_runs(edit search, [(2, 0, 1), (4, 0, 1), (6, 1, 0), (8, 1, 0)])
+  search.record(3, :unusable)
+  search
+}
+
+test "single runs back up the same ends by size as by confidence" {
+  search = single_runs()
+  expect search.report_likeliest(3) fails :no_range_so_short(3)
+  for report in [search.report_likeliest(4), search.report_likeliest(6), search.report(0.5)] {
+    expect ends(report) == (2, 6) and report.confidence.to_fixed(4) == "0.8535"
+  }
+
+  seven = search.report_likeliest(7)
+  expect ends(seven) == (none, 6) and seven.confidence == 1.0
+}
+
+test "among strays too, single runs back up the same ends by size as by confidence" {
+  var search = single_runs()
+  search.set_stray_rarity(100)
+  expect search.report_likeliest(5) fails :no_range_so_short(5)
+  for report in [search.report_likeliest(6), search.report(0.5)] {
+    expect ends(report) == (2, 8) and report.confidence.to_fixed(4) == "0.8501"
+  }
+
+  eight = search.report_likeliest(8)
+  expect ends(eight) == (2, none) and eight.confidence.to_fixed(4) == "0.8507"
+  nine = search.report_likeliest(9)
+  expect ends(nine) == (none, 8) and nine.confidence.to_fixed(4) == "0.9994"
+}
+
+// Only 1.8% of build 9's runs crashed.
+test "a short range's crash rate is a mean over every start, and so may be too high" {
+  one = searched(10, [(8, 3, 1000), (9, 20, 1100)], stray_rarity: 100).report_likeliest(1)
+  expect ends(one) == (8, 9) and one.confidence.to_fixed(4) == "0.7247"
+  expect one.strays == 3 and one.crash_rate?.to_fixed(4) == "0.0485"
 }
 
 fn likeliest(chances: [F64], runs: [Runs], max_starts: Int) -> (Int, Int) {

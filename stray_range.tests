@@ -2,7 +2,8 @@ import ./belief { StrayRarity }
 import ./nightly { Search }
 import ./range { Report }
 import ./samples {
-  Case, builds_on, ends, expect_strays_and_crash_rate, has_enough_runs, repeat, searched,
+  Case, builds_on, ends, expect_strays_and_crash_rate, has_enough_runs, record_runs, repeat,
+  searched,
 }
 
 test "a crash on a build that's mostly clean is put down as a stray, until the setting is off" {
@@ -96,6 +97,18 @@ test "a range that leans on a stray stays unsettled, unless more confidence is a
   expect ends(loose) == (2, 4) and not loose.is_settled
   strict = search.report(0.99)
   expect ends(strict) == (3, 8) and strict.is_settled
+}
+
+test "so does a range that leans on one clean run of a build that became unusable" {
+  var search = Search.new(builds_on([0, 1, 8, 9, 10]))
+  search.set_stray_rarity(100)
+  record_runs(edit search, [(1, 0, 1), (2, 30, 2), (3, 3, 0)])
+  for build in 0..2 { search.record(build, :unusable) }
+
+  loose = search.report(0.95)
+  expect ends(loose) == (1, 3) and loose.confidence.to_fixed(4) == "0.9742" and not loose.is_settled
+  strict = search.report(0.99)
+  expect ends(strict) == (none, 2) and strict.is_settled
 }
 
 test "a tie goes to the greater confidence, and then to the older range" {
