@@ -28,6 +28,11 @@ pub fn last_start(runs: [Runs]) -> Size {
   runs.find_where(each_runs => each_runs.crashes > 0) else runs.size
 }
 
+// Returns the last start that's still possible. With strays, no crash rules one out.
+pub fn last_possible_start(runs: [Runs], stray_rarity: StrayRarity?) -> Size {
+  if stray_rarity is none { last_start(runs) } else { runs.size }
+}
+
 // Returns what's believed about each start, given each build's runs.
 pub fn weigh(
   builds: [Build],
@@ -48,7 +53,7 @@ pub fn weigh(
   }
 
   fits = fit_each_start(runs, crash_rates(rarity).map(rate => rate.among_strays(stray_rarity)))
-  last = if stray_rarity is none { last_start(runs) } else { runs.size }
+  last = last_possible_start(runs, stray_rarity)
 
   // Measuring from the best fit keeps the weights from overflowing, or all underflowing.
   var best = fits[last].log_likelihood

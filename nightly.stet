@@ -132,10 +132,9 @@ export fn Search.report(self, confidence: F64) -> Report fails Problem {
   if not 0.0 < confidence < 1.0 { fail :bad_confidence }
   runs = @runs()
   starts = weigh(@builds, runs, @rarity, @stray_rarity)
-  range = if @stray_rarity is none {
-    range_to_first_crash(chances_of(starts), runs, confidence)
-  } else {
-    range_among_strays(chances_of(starts), runs, confidence)
+  range = match @stray_rarity {
+    none => range_to_first_crash(chances_of(starts), runs, confidence)
+    some(one_in) => range_among_strays(chances_of(starts), runs, one_in, confidence)
   }
 
   report_on(range, starts, usable_builds(@trials, @builds.size), @trials)
@@ -146,9 +145,8 @@ export fn Search.report(self, confidence: F64) -> Report fails Problem {
 // call is refused if no range that's short enough has them, or if a single start is likelier than
 // it.
 export fn Search.report_likeliest(self, max_starts: Int) -> Report fails Problem {
-  claim succeeds == any_is_likely_enough(@chances(), @runs(), @stray_rarity is not none, max_starts)
-  claim (succeeds or fails :unlikely_range(_))
-    == any_is_allowed(@runs(), @stray_rarity is not none, max_starts)
+  claim succeeds == any_is_likely_enough(@chances(), @runs(), @stray_rarity, max_starts)
+  claim (succeeds or fails :unlikely_range(_)) == any_is_allowed(@runs(), @stray_rarity, max_starts)
   claim if max_starts > @builds.size { succeeds }
   claim if succeeds {
     1 <= (result.first_bad else @builds.size) - (result.last_good else -1) <= max_starts
@@ -156,7 +154,7 @@ export fn Search.report_likeliest(self, max_starts: Int) -> Report fails Problem
 
   claim if succeeds {
     range = result.range(@builds.size)
-    is_likeliest(range, @chances(), @runs(), @stray_rarity is not none, max_starts)
+    is_likeliest(range, @chances(), @runs(), @stray_rarity, max_starts)
   }
 
   // Nobody would do better by guessing one start.
@@ -175,7 +173,7 @@ export fn Search.report_likeliest(self, max_starts: Int) -> Report fails Problem
   runs = @runs()
   starts = weigh(@builds, runs, @rarity, @stray_rarity)
   chances = chances_of(starts)
-  range = likeliest_range(chances, runs, @stray_rarity is not none, max_starts)
+  range = likeliest_range(chances, runs, @stray_rarity, max_starts)
     else fail :no_range_so_short(max_starts)
 
   // With room for every start that's still possible, no start is likelier than the range.

@@ -1,6 +1,7 @@
 // Turns the chances into the range of builds that's reported.
 
 import ./belief { Start, highest_rate, last_start }
+import ./range_ends { Ends, is_vouched_for }
 import ./trials { Runs, Trial }
 
 // The fault began after `last_good`, and no later than `first_bad`.
@@ -71,19 +72,18 @@ pub fn range_to_first_crash(chances: [F64], runs: [Runs], wanted: F64) -> Range 
   claim result.confidence >= wanted
   claim result.is_narrowest(chances, runs, wanted)
 
-  last = last_start(runs)
-  newest_clean = runs[..last].find_last_where(each_runs => each_runs.clean > 0)
+  ends = Ends(runs, none)
+  last = ends.last_possible
 
   var first: Size = 0, confidence = 1.0, left_out = 0.0
-  for at, build in runs[..last] {
+  for at in 0..last {
     invariant identical(left_out, chance_before(chances, at))
     invariant every newer in first..at { not is_good(chances, runs, wanted, newer) }
 
     left_out += chances[at]
-
-    // A long gap between dates can make one clean run look like enough, and it never is.
-    can_end_here = build.clean >= 2 or (build.clean == 1 and newest_clean != at)
-    if can_end_here and 1.0 - left_out >= wanted { (first, confidence) = (at + 1, 1.0 - left_out) }
+    if ends.allow(at + 1, last) and 1.0 - left_out >= wanted {
+      (first, confidence) = (at + 1, 1.0 - left_out)
+    }
   }
 
   Range { first, last, confidence }
@@ -102,13 +102,4 @@ spec fn is_good(chances: [F64], runs: [Runs], wanted: F64, build: Int) -> Bool {
 pub spec fn chance_before(chances: [F64], start: Int) -> F64 {
   if not 1 <= start <= chances.size { return 0.0 }
   chance_before(chances, start - 1) + chances[start - 1]
-}
-
-// The build ran clean, and has a second clean run to back that up, either its own or that of a
-// newer build from before the first crash.
-pub spec fn is_vouched_for(runs: [Runs], build: Int) -> Bool {
-  0 <= build < runs.size
-    and runs[build].clean >= 1
-    and (runs[build].clean >= 2
-      or any newer in build + 1..last_start(runs) { runs[newer].clean >= 1 })
 }

@@ -1,9 +1,9 @@
 // Finds the likeliest range that has no more than a given number of starts.
 
 import big { Integer, power }
-import ./belief { last_start }
-import ./range { Range, is_vouched_for }
-import ./stray_range { is_backed_up, past_newest }
+import ./belief { StrayRarity, last_start }
+import ./range { Range }
+import ./range_ends { Ends, may_be_ends }
 import ./trials { Runs }
 
 // Returns the range with the greatest total chance, of those that are short enough and have runs to
@@ -11,27 +11,25 @@ import ./trials { Runs }
 pub fn likeliest_range(
   chances: [F64],
   runs: [Runs],
-  allows_strays: Bool,
+  stray_rarity: StrayRarity?,
   max_starts: Int,
 ) -> Range? {
-  proved require chances.size == runs.size + 1
+  proved require chances.size == runs.size + 1, max_starts >= 1
   proved require every start, chance in chances {
-    if allows_strays or start <= last_start(runs) { chance > 0.0 }
+    if stray_rarity is not none or start <= last_start(runs) { chance > 0.0 }
   }
 
-  claim (result is none) == not any_is_allowed(runs, allows_strays, max_starts)
-  claim if result is some(range) {
-    is_likeliest(range, chances, runs, allows_strays, max_starts)
-  }
+  claim (result is none) == not any_is_allowed(runs, stray_rarity, max_starts)
+  claim if result is some(range) { is_likeliest(range, chances, runs, stray_rarity, max_starts) }
 
   // Totals are exact, since floats would tie all the ranges that are nearly sure, or very unlikely.
   before = exact_totals(chances)
   var best: Span? = none, best_total = Integer.from_int(0)
-  spans = widest_spans(runs, allows_strays, max_starts)
+  spans = widest_spans(runs, stray_rarity, max_starts)
   for at, span in spans {
     invariant (best is none) == (at == 0)
     invariant if best is some(leader) {
-      is_allowed(leader.first, leader.last, runs, allows_strays, max_starts)
+      is_allowed(leader.first, leader.last, runs, stray_rarity, max_starts)
         and best_total.value() == total_within(chances, leader.first, leader.last)
         and (every later in at..spans.size { leader.last < spans[later].last })
         and every earlier in 0..at {
@@ -87,62 +85,30 @@ fn Span.size(self) -> Int { @last - @first + 1 }
 
 // Returns the widest range that's allowed to end at each start, where there is one, oldest first.
 // Each start in it has some chance, so a narrower range with the same end is less likely.
-fn widest_spans(runs: [Runs], allows_strays: Bool, max_starts: Int) -> List<Span> {
+fn widest_spans(runs: [Runs], stray_rarity: StrayRarity?, max_starts: Int) -> List<Span> {
+  proved require max_starts >= 1
+
   claim every span in result {
-    is_allowed(span.first, span.last, runs, allows_strays, max_starts)
+    is_allowed(span.first, span.last, runs, stray_rarity, max_starts)
   }
 
   claim is_oldest_first(result)
-  claim covers(result, runs.size + 1, runs, allows_strays, max_starts)
+  claim covers(result, runs.size + 1, runs, stray_rarity, max_starts)
 
-  past_clean = past_newest(runs.map(build => build.clean > 0))
-  past_crash = past_newest(runs.map(build => build.crashes > 0))
-  oldest_crash = last_start(runs)
-
-  var spans = List<Span>(), first: Size = 0
+  ends = Ends(runs, stray_rarity)
+  var spans = List<Span>()
   for last in 0..runs.size + 1 {
-    invariant first <= last
-    invariant every older in 0..first {
-      last - older >= max_starts or not can_begin_at(older, runs)
-    }
-
     invariant every span in spans {
-      span.last < last and is_allowed(span.first, span.last, runs, allows_strays, max_starts)
+      span.last < last and is_allowed(span.first, span.last, runs, stray_rarity, max_starts)
     }
 
-    // The starts that `first` has passed can begin no later range either, so none is missed.
-    invariant covers(spans, last, runs, allows_strays, max_starts)
+    invariant covers(spans, last, runs, stray_rarity, max_starts)
 
-    while first <= last and (last - first >= max_starts or not can_begin_at(first, runs)) {
-      invariant every older in 0..first {
-        last - older >= max_starts or not can_begin_at(older, runs)
-      }
-
-      first += 1
-    }
-
-    if first > last { continue }
-
-    // An end's second run may be on a build between the ends.
-    is_good_backed_up = first == 0 or runs[first - 1].clean >= 2 or past_clean[last] > first
-    is_bad_backed_up = if not allows_strays {
-      last == oldest_crash
-    } else {
-      last == runs.size
-        or runs[last].crashes >= 2
-        or (runs[last].crashes == 1 and past_crash[last] > first)
-    }
-
-    if is_good_backed_up and is_bad_backed_up { spans.push(Span { first, last }) }
+    first = ends.oldest_first(last, max(last + 1 - max_starts, 0)) else continue
+    spans.push(Span { first, last })
   }
 
   spans
-}
-
-fn can_begin_at(start: Size, runs: [Runs]) -> Bool {
-  proved require start <= runs.size
-
-  start == 0 or runs[start - 1].clean >= 1
 }
 
 // Adding up what's inside keeps the digits of a low confidence. The chances add up to 1 only within
@@ -179,15 +145,15 @@ pub spec fn is_likeliest(
   range: Range,
   chances: [F64],
   runs: [Runs],
-  allows_strays: Bool,
+  stray_rarity: StrayRarity?,
   max_starts: Int,
 ) -> Bool {
-  is_allowed(range.first, range.last, runs, allows_strays, max_starts)
+  is_allowed(range.first, range.last, runs, stray_rarity, max_starts)
     and range.last < chances.size
     and identical(range.confidence, chances[range.first..=range.last].sum() / chances.sum())
     and every last in 0..=runs.size {
       every first in 0..=last {
-        not (is_allowed(first, last, runs, allows_strays, max_starts)
+        not (is_allowed(first, last, runs, stray_rarity, max_starts)
           and beats(first, last, range.first, range.last, chances))
       }
     }
@@ -200,20 +166,20 @@ pub spec fn is_as_likely_as_any_start(first: Int, last: Int, chances: [F64]) -> 
 pub spec fn any_is_likely_enough(
   chances: [F64],
   runs: [Runs],
-  allows_strays: Bool,
+  stray_rarity: StrayRarity?,
   max_starts: Int,
 ) -> Bool {
   any last in 0..=runs.size {
     any first in 0..=last {
-      is_allowed(first, last, runs, allows_strays, max_starts)
+      is_allowed(first, last, runs, stray_rarity, max_starts)
         and is_as_likely_as_any_start(first, last, chances)
     }
   }
 }
 
-pub spec fn any_is_allowed(runs: [Runs], allows_strays: Bool, max_starts: Int) -> Bool {
+pub spec fn any_is_allowed(runs: [Runs], stray_rarity: StrayRarity?, max_starts: Int) -> Bool {
   any last in 0..=runs.size {
-    any first in 0..=last { is_allowed(first, last, runs, allows_strays, max_starts) }
+    any first in 0..=last { is_allowed(first, last, runs, stray_rarity, max_starts) }
   }
 }
 
@@ -222,16 +188,10 @@ spec fn is_allowed(
   first: Int,
   last: Int,
   runs: [Runs],
-  allows_strays: Bool,
+  stray_rarity: StrayRarity?,
   max_starts: Int,
 ) -> Bool {
-  0 <= first <= last <= runs.size
-    and last - first + 1 <= max_starts
-    and if allows_strays {
-      is_backed_up(first, last, runs)
-    } else {
-      last == last_start(runs) and (first == 0 or is_vouched_for(runs, first - 1))
-    }
+  last - first + 1 <= max_starts and may_be_ends(first, last, runs, stray_rarity)
 }
 
 // The greater chance wins, then fewer starts, and then the older range.
@@ -252,12 +212,12 @@ spec fn covers(
   spans: [Span],
   limit: Int,
   runs: [Runs],
-  allows_strays: Bool,
+  stray_rarity: StrayRarity?,
   max_starts: Int,
 ) -> Bool {
   every last in 0..limit {
     every first in 0..=last {
-      if is_allowed(first, last, runs, allows_strays, max_starts) {
+      if is_allowed(first, last, runs, stray_rarity, max_starts) {
         any span in spans { span.last == last and span.first <= first }
       }
     }

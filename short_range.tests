@@ -1,4 +1,3 @@
-import ./belief { StrayRarity }
 import ./nightly { Search }
 import ./range { Report }
 import ./samples {
@@ -211,7 +210,7 @@ test "a short range's crash rate is a mean over every start, and so may be too h
 }
 
 fn likeliest(chances: [F64], runs: [Runs], max_starts: Int) -> (Int, Int) {
-  range = likeliest_range(chances, runs, true, max_starts) else panic("a range is short enough")
+  range = likeliest_range(chances, runs, 100, max_starts) else panic("a range is short enough")
   (range.first, range.last)
 }
 

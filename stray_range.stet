@@ -1,21 +1,24 @@
 // Finds the range when any crash may be a stray, so that both of its ends are uncertain.
 
+import ./belief { StrayRarity }
 import ./range { Range, chance_before }
+import ./range_ends { Ends, is_backed_up }
 import ./trials { Runs }
 
 // Returns the range with the fewest starts that has the wanted confidence, and runs to back it up.
-pub fn range_among_strays(chances: [F64], runs: [Runs], wanted: F64) -> Range {
+pub fn range_among_strays(
+  chances: [F64],
+  runs: [Runs],
+  stray_rarity: StrayRarity,
+  wanted: F64,
+) -> Range {
   proved require chances.size == runs.size + 1, wanted <= 1.0
   proved require every chance in chances { chance > 0.0 }
 
   claim is_best_range(result, chances, runs, wanted)
 
-  evidence = Evidence {
-    before: chances_before(chances),
-    after: chances_after(chances),
-    past_clean: past_newest(runs.map(build => build.clean > 0)),
-    past_crash: past_newest(runs.map(build => build.crashes > 0)),
-  }
+  ends = Ends(runs, stray_rarity)
+  tails = Tails { before: chances_before(chances), after: chances_after(chances) }
 
   // The older ranges come first, and so keep a tie.
   var best = Range { first: 0, last: runs.size, confidence: 1.0 }
@@ -25,7 +28,7 @@ pub fn range_among_strays(chances: [F64], runs: [Runs], wanted: F64) -> Range {
     invariant best.last < last or (best.first == 0 and best.last == runs.size)
     invariant is_unbeaten(best, last, chances, runs, wanted)
 
-    range = narrowest_ending_at(last, evidence, runs, wanted) else continue
+    range = narrowest_ending_at(last, ends, tails, wanted) else continue
     saved_starts = (best.last - best.first) - (range.last - range.first)
     if saved_starts > 0 or (saved_starts == 0 and range.confidence > best.confidence) {
       best = range
@@ -35,23 +38,15 @@ pub fn range_among_strays(chances: [F64], runs: [Runs], wanted: F64) -> Range {
   best
 }
 
-// What lies to either side of each start, so that no range has to be added up by itself.
-data Evidence {
-  // The total chance of the older starts, and of the newer ones.
-  before: List<F64>,
-  after: List<F64>,
-  // The start just past the newest older build that ran clean, or that crashed. It's 0 if none did.
-  past_clean: List<Size>,
-  past_crash: List<Size>,
-}
+// The total chance of the starts that are older than each start, and of those that are newer, so
+// that no range has to be added up by itself.
+data Tails { before: List<F64>, after: List<F64> }
 
-spec fn Evidence.is_of(self, runs: [Runs]) -> Bool {
-  @before.size == runs.size + 1
-    and @after.size == runs.size + 1
+spec fn Tails.is_for(self, start_count: Int) -> Bool {
+  @before.size == start_count
+    and @after.size == start_count
     and is_rising(@before)
-    and (every after in @after { after >= 0.0 })
-    and is_past_newest(@past_clean, runs.map(build => build.clean > 0))
-    and is_past_newest(@past_crash, runs.map(build => build.crashes > 0))
+    and every after in @after { after >= 0.0 }
 }
 
 spec fn is_rising(totals: [F64]) -> Bool {
@@ -61,42 +56,35 @@ spec fn is_rising(totals: [F64]) -> Bool {
 }
 
 // Returns the narrowest range that ends at `last` and qualifies, if there is one.
-fn narrowest_ending_at(last: Size, evidence: Evidence, runs: [Runs], wanted: F64) -> Range? {
-  proved require last <= runs.size, evidence.is_of(runs)
+fn narrowest_ending_at(last: Size, ends: Ends, tails: Tails, wanted: F64) -> Range? {
+  proved require ends.stray_rarity is not none
+  proved require last <= ends.runs.size, tails.is_for(ends.runs.size + 1)
 
   claim if result is some(range) {
     range.last == last
-      and is_backed_up(range.first, last, runs)
-      and range.confidence == confidence(evidence.before[range.first], evidence.after[last])
+      and is_backed_up(range.first, last, ends.runs)
+      and range.confidence == confidence(tails.before[range.first], tails.after[last])
       and range.confidence >= wanted
   }
 
   claim every first in (result?.first else -1) + 1..=last {
-    not (is_backed_up(first, last, runs)
-      and confidence(evidence.before[first], evidence.after[last]) >= wanted)
+    not (is_backed_up(first, last, ends.runs)
+      and confidence(tails.before[first], tails.after[last]) >= wanted)
   }
 
-  has_first_bad = last < runs.size
-  if has_first_bad and runs[last].crashes == 0 { return none }
+  // Most starts can end no range, and need no search.
+  if not ends.allow(0, last) { return none }
 
-  // The range has to begin below this limit, to hold enough of the chances and a second crash.
-  after = evidence.after[last]
-  var limit =
-    evidence.before[..=last].partition_point(before => confidence(before, after) >= wanted)
+  // The range has to begin below this limit, to hold enough of the chances.
+  after = tails.after[last]
+  limit = tails.before[..=last].partition_point(before => confidence(before, after) >= wanted)
   prove every first in 0..=last {
-    (first < limit) == (confidence(evidence.before[first], after) >= wanted)
+    (first < limit) == (confidence(tails.before[first], after) >= wanted)
   }
 
-  if has_first_bad and runs[last].crashes == 1 { limit = min(limit, evidence.past_crash[last]) }
   if limit == 0 { return none }
-
-  // It begins after a clean run, and after an older one if that would be its only one.
-  var first = evidence.past_clean[limit - 1]
-  if first > 0 and runs[first - 1].clean == 1 and first == evidence.past_clean[last] {
-    first = evidence.past_clean[first - 1]
-  }
-
-  Range { first, last, confidence: confidence(evidence.before[first], after) }
+  first = try ends.newest_first(last, limit - 1)
+  Range { first, last, confidence: confidence(tails.before[first], after) }
 }
 
 // Going by what's left out gives the whole range exactly 1, and keeps the digits of a high one.
@@ -138,26 +126,6 @@ fn chances_after(chances: [F64]) -> List<F64> {
   totals
 }
 
-// Returns, for each start, the one just past the newest older build that's marked, or else 0.
-pub fn past_newest(is_marked: [Bool]) -> List<Size> {
-  claim is_past_newest(result, is_marked)
-
-  var starts = List<Size>.filled(is_marked.size + 1, 0)
-  for build, marked in is_marked {
-    starts[build + 1] = if marked { build + 1 } else { starts[build] }
-  }
-
-  starts
-}
-
-pub spec fn is_past_newest(starts: [Size], is_marked: [Bool]) -> Bool {
-  starts.size == is_marked.size + 1 and every start, past in starts {
-    past <= start
-      and (past == 0 or is_marked[past - 1])
-      and every build in past..start { not is_marked[build] }
-  }
-}
-
 // The range qualifies, and has the confidence of its starts. No other that qualifies beats it.
 pub spec fn is_best_range(range: Range, chances: [F64], runs: [Runs], wanted: F64) -> Bool {
   qualifies(range.first, range.last, chances, runs, wanted)
@@ -176,17 +144,6 @@ spec fn is_unbeaten(range: Range, limit: Int, chances: [F64], runs: [Runs], want
 
 spec fn qualifies(first: Int, last: Int, chances: [F64], runs: [Runs], wanted: F64) -> Bool {
   is_backed_up(first, last, runs) and chance_within(chances, first, last) >= wanted
-}
-
-// Each end is missing, or has a run of its kind, and a second of its own or from between the ends.
-pub spec fn is_backed_up(first: Int, last: Int, runs: [Runs]) -> Bool {
-  0 <= first <= last <= runs.size
-    and (first == 0
-      or runs[first - 1].clean >= 2
-      or (runs[first - 1].clean == 1 and any build in first..last { runs[build].clean >= 1 }))
-    and (last == runs.size
-      or runs[last].crashes >= 2
-      or (runs[last].crashes == 1 and any build in first..last { runs[build].crashes >= 1 }))
 }
 
 // Fewer starts win, then the greater confidence, and then the older range.

@@ -1,4 +1,3 @@
-import ./belief { StrayRarity }
 import ./nightly { Search }
 import ./range { Report }
 import ./samples {
@@ -113,9 +112,10 @@ test "so does a range that leans on one clean run of a build that became unusabl
 
 test "a tie goes to the greater confidence, and then to the older range" {
   runs = [Runs { crashes: 2, clean: 2 }; 3]
-  expect range_among_strays([0.125, 0.25, 0.5, 0.125], runs, 0.25).first == 2
-  expect range_among_strays([0.125, 0.375, 0.375, 0.125], runs, 0.25).first == 1
-  expect range_among_strays([0.25; 4], runs, 0.5) == Range { first: 0, last: 1, confidence: 0.5 }
+  expect range_among_strays([0.125, 0.25, 0.5, 0.125], runs, 100, 0.25).first == 2
+  expect range_among_strays([0.125, 0.375, 0.375, 0.125], runs, 100, 0.25).first == 1
+  expect range_among_strays([0.25; 4], runs, 100, 0.5)
+    == Range { first: 0, last: 1, confidence: 0.5 }
 }
 
 test "the report is the model's, and no other range would be better" (
