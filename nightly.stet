@@ -8,11 +8,12 @@ import json { Json }
 import ./belief { Rarity, StrayRarity, chances_of, last_start, weigh }
 import ./builds { Build, can_be_searched, find_problem }
 import ./choice { Suggestion, all_plans, best_plan, is_best }
+import ./exact_chances { total_holds_each_start }
 import ./problems { Problem }
 import ./range { Report, range_to_first_crash, report_on }
 import ./short_range {
   any_is_allowed, any_is_likely_enough, has_likelier_start, is_as_likely_as_any_start, is_likeliest,
-  likeliest_range, total_holds_each_start,
+  likeliest_range,
 }
 import ./stray_range { is_best_range, range_among_strays }
 import ./trials { Outcome, Runs, Trial, all_within, is_usable, runs_by_build, times, usable_builds }

@@ -1,7 +1,8 @@
 // Finds the likeliest range that has no more than a given number of starts.
 
-import big { Integer, power }
+import big { Integer }
 import ./belief { StrayRarity, last_start }
+import ./exact_chances { exact_totals, in_units, total_before, total_within, totals_rise, units }
 import ./range { Range }
 import ./range_ends { Ends, may_be_ends }
 import ./trials { Runs }
@@ -22,7 +23,6 @@ pub fn likeliest_range(
   claim (result is none) == not any_is_allowed(runs, stray_rarity, max_starts)
   claim if result is some(range) { is_likeliest(range, chances, runs, stray_rarity, max_starts) }
 
-  // Totals are exact, since floats would tie all the ranges that are nearly sure, or very unlikely.
   before = exact_totals(chances)
   var best: Span? = none, best_total = Integer.from_int(0)
   spans = widest_spans(runs, stray_rarity, max_starts)
@@ -119,27 +119,6 @@ fn share_within(chances: [F64], first: Size, last: Size) -> F64 {
   chances[first..=last].sum() / chances.sum()
 }
 
-// Returns the total of the chances before each start, and then of them all.
-fn exact_totals(chances: [F64]) -> List<Integer> {
-  claim result.size == chances.size + 1
-  claim every start, total in result { total.value() == total_before(chances, start) }
-
-  var totals = List.filled(chances.size + 1, Integer.from_int(0))
-  for start, chance in chances { totals[start + 1] = totals[start].add(in_units(chance)) }
-
-  totals
-}
-
-// Returns a chance as a whole number of the smallest floats, which loses nothing.
-fn in_units(chance: F64) -> Integer {
-  claim result.value() == units(chance)
-
-  exponent = Int(chance.bits() >> 52)
-  fraction = Int(chance.bits() & ((1 << 52) - 1))
-  if exponent == 0 { return Integer.from_int(fraction) }
-  Integer.from_int(fraction + (1 << 52)).shl(exponent - 1)
-}
-
 // The range is allowed, no other that's allowed beats it, and it has the confidence of its starts.
 pub spec fn is_likeliest(
   range: Range,
@@ -222,39 +201,4 @@ spec fn covers(
       }
     }
   }
-}
-
-spec fn total_within(chances: [F64], first: Int, last: Int) -> Int {
-  total_before(chances, last + 1) - total_before(chances, first)
-}
-
-spec fn total_before(chances: [F64], start: Int) -> Int {
-  if not 1 <= start <= chances.size { return 0 }
-  total_before(chances, start - 1) + units(chances[start - 1])
-}
-
-proof fn totals_rise(chances: [F64], first: Int, last: Int) {
-  require 0 <= first <= last < chances.size, chances[first] > 0.0
-
-  claim every later in first + 1..=last {
-    total_before(chances, first) < total_before(chances, later)
-  }
-
-  if first < last { totals_rise(chances, first, last - 1) }
-}
-
-pub proof fn total_holds_each_start(chances: [F64], last: Int) {
-  require 0 <= last < chances.size
-
-  claim every start in 0..=last { units(chances[start]) <= total_within(chances, 0, last) }
-
-  if last > 0 { total_holds_each_start(chances, last - 1) }
-}
-
-// A float that isn't negative is this many times 2 to the power -1074, by IEEE 754.
-spec fn units(chance: F64) -> Int {
-  claim result >= 0 and (result > 0 or not chance > 0.0)
-
-  (exponent, fraction) = (Int(chance.bits()) / (1 << 52), Int(chance.bits()) % (1 << 52))
-  if exponent == 0 { fraction } else { ((1 << 52) + fraction) * power(2, exponent - 1) }
 }

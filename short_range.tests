@@ -241,11 +241,6 @@ test "only a start that's strictly likelier counts against a range, by however l
   expect has_likelier_start(range, [0.0, 0.25, 0.25 - F64.epsilon() / 8.0, 0.5])
 }
 
-test "a chance in units is exactly that chance" (bits: u64) {
-  chance = F64.from_bits(each(0, 1, 1 << 52, 1.0.bits(), bits % 1.0.bits()))
-  expect in_units(chance).divide_to_float(Integer.from_int(1).shl(1074)) == chance
-}
-
 // Most generated searches have a crash in an old build, which would leave few ranges to choose
 // from.
 fn Case.clean_before(self, start: u8) -> Case {
