@@ -5,15 +5,13 @@
 must not panic
 
 import json { Json }
-import ./belief { Rarity, StrayRarity, chances_of, last_start, weigh }
+import ./belief { Rarity, StrayRarity, chances_of, weigh }
 import ./builds { Build, can_be_searched, find_problem }
 import ./choice { Suggestion, all_plans, best_plan, is_best }
-import ./exact_chances { total_holds_each_start }
 import ./problems { Problem }
 import ./range { Report, range_to_first_crash, report_on }
 import ./short_range {
-  any_is_allowed, any_is_likely_enough, has_likelier_start, is_as_likely_as_any_start, is_likeliest,
-  likeliest_range,
+  any_is_allowed, any_is_likely_enough, is_as_likely_as_any_start, is_likeliest, likeliest_range,
 }
 import ./stray_range { is_best_range, range_among_strays }
 import ./trials { Outcome, Runs, Trial, all_within, is_usable, runs_by_build, times, usable_builds }
@@ -173,16 +171,7 @@ export fn Search.report_likeliest(self, max_starts: Int) -> Report fails Problem
   if max_starts < 1 { fail :bad_size }
   runs = @runs()
   starts = weigh(@builds, runs, @rarity, @stray_rarity)
-  chances = chances_of(starts)
-  range = likeliest_range(chances, runs, @stray_rarity, max_starts)
-    else fail :no_range_so_short(max_starts)
-
-  // With room for every start that's still possible, no start is likelier than the range.
-  proof total_holds_each_start(
-    chances,
-    if @stray_rarity is none { last_start(runs) } else { runs.size },
-  )
-  if has_likelier_start(range, chances) { fail :unlikely_range(max_starts) }
+  range = likeliest_range(chances_of(starts), runs, @stray_rarity, max_starts)
   report_on(range, starts, usable_builds(@trials, @builds.size), @trials)
 }
 

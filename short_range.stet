@@ -1,114 +1,92 @@
 // Finds the likeliest range that has no more than a given number of starts.
 
 import big { Integer }
-import ./belief { StrayRarity, last_start }
-import ./exact_chances { exact_totals, in_units, total_before, total_within, totals_rise, units }
+import ./belief { StrayRarity, last_possible_start }
+import ./exact_chances {
+  exact_totals, in_units, total_before, total_holds_each_start, total_within, totals_rise, units,
+}
+import ./problems { Problem }
 import ./range { Range }
 import ./range_ends { Ends, may_be_ends }
 import ./trials { Runs }
 
 // Returns the range with the greatest total chance, of those that are short enough and have runs to
-// back up their ends. Returns none if there's no such range.
+// back up their ends. It fails if there's no such range, or if a single start is likelier than it.
 pub fn likeliest_range(
   chances: [F64],
   runs: [Runs],
   stray_rarity: StrayRarity?,
   max_starts: Int,
-) -> Range? {
+) -> Range fails Problem {
   proved require chances.size == runs.size + 1, max_starts >= 1
   proved require every start, chance in chances {
-    if stray_rarity is not none or start <= last_start(runs) { chance > 0.0 }
+    if start <= last_possible_start(runs, stray_rarity) {
+      chance > 0.0
+    } else {
+      identical(chance, 0.0)
+    }
   }
 
-  claim (result is none) == not any_is_allowed(runs, stray_rarity, max_starts)
-  claim if result is some(range) { is_likeliest(range, chances, runs, stray_rarity, max_starts) }
-
-  before = exact_totals(chances)
-  var best: Span? = none, best_total = Integer.from_int(0)
-  spans = widest_spans(runs, stray_rarity, max_starts)
-  for at, span in spans {
-    invariant (best is none) == (at == 0)
-    invariant if best is some(leader) {
-      is_allowed(leader.first, leader.last, runs, stray_rarity, max_starts)
-        and best_total.value() == total_within(chances, leader.first, leader.last)
-        and (every later in at..spans.size { leader.last < spans[later].last })
-        and every earlier in 0..at {
-          not beats(spans[earlier].first, spans[earlier].last, leader.first, leader.last, chances)
-        }
-    }
-
-    total = before[span.last + 1].sub(before[span.first])
-    order = total.compare(best_total)
-
-    // The older ranges come first, and so keep a tie.
-    if best is some(rival) and (order < 0 or (order == 0 and span.size() >= rival.size())) {
-      continue
-    }
-
-    (best, best_total) = (span, total)
+  claim succeeds == any_is_likely_enough(chances, runs, stray_rarity, max_starts)
+  claim (succeeds or fails :unlikely_range(_)) == any_is_allowed(runs, stray_rarity, max_starts)
+  claim if max_starts > runs.size { succeeds }
+  claim if succeeds {
+    is_likeliest(result, chances, runs, stray_rarity, max_starts)
+      and is_as_likely_as_any_start(result.first, result.last, chances)
   }
 
-  // Any other range lies inside one of the spans, and so is less likely than that.
-  prove every span in spans {
-    every first in span.first + 1..=span.last {
-      total_before(chances, span.first) < total_before(chances, first)
-    }
-  } by {
-    totals_rise(chances, span.first, span.last)
-  }
+  // With room for every start that's still possible, no start is likelier than the range.
+  proof total_holds_each_start(chances, last_possible_start(runs, stray_rarity))
 
-  Span { first, last } = try best
+  Span { first, last, total } =
+    likeliest_span(chances, runs, stray_rarity, max_starts) else fail :no_range_so_short(max_starts)
+  if has_likelier_start(chances, total) { fail :unlikely_range(max_starts) }
   Range { first, last, confidence: share_within(chances, first, last) }
 }
 
-// Returns true if any one start is likelier than the whole range. This goes by exact totals, since
-// the range's confidence is rounded, and may be just below the chance of its only start.
-pub fn has_likelier_start(range: Range, chances: [F64]) -> Bool {
-  proved require range.first <= range.last < chances.size
+// The starts from `first` to `last`, and the exact total of their chances.
+data Span { first: Size, last: Size, total: Integer }
 
-  claim result == not is_as_likely_as_any_start(range.first, range.last, chances)
+fn likeliest_span(
+  chances: [F64],
+  runs: [Runs],
+  stray_rarity: StrayRarity?,
+  max_starts: Int,
+) -> Span? {
+  proved require chances.size == runs.size + 1, max_starts >= 1
+  proved require every start in 0..=last_possible_start(runs, stray_rarity) { chances[start] > 0.0 }
 
-  var total = Integer.from_int(0)
-  for start in range.first..range.last + 1 {
-    invariant total.value() == total_within(chances, range.first, start - 1)
-
-    total = total.add(in_units(chances[start]))
-  }
-
-  chances.any(chance => in_units(chance).compare(total) > 0)
-}
-
-// The starts from `first` to `last`.
-data Span { first: Size, last: Size }
-
-fn Span.size(self) -> Int { @last - @first + 1 }
-
-// Returns the widest range that's allowed to end at each start, where there is one, oldest first.
-// Each start in it has some chance, so a narrower range with the same end is less likely.
-fn widest_spans(runs: [Runs], stray_rarity: StrayRarity?, max_starts: Int) -> List<Span> {
-  proved require max_starts >= 1
-
-  claim every span in result {
-    is_allowed(span.first, span.last, runs, stray_rarity, max_starts)
-  }
-
-  claim is_oldest_first(result)
-  claim covers(result, runs.size + 1, runs, stray_rarity, max_starts)
+  claim is_best_before(result, chances.size, chances, runs, stray_rarity, max_starts)
 
   ends = Ends(runs, stray_rarity)
-  var spans = List<Span>()
-  for last in 0..runs.size + 1 {
-    invariant every span in spans {
-      span.last < last and is_allowed(span.first, span.last, runs, stray_rarity, max_starts)
-    }
+  before = exact_totals(chances)
+  var best: Span? = none
+  for last in 0..chances.size {
+    invariant is_best_before(best, last, chances, runs, stray_rarity, max_starts)
 
-    invariant covers(spans, last, runs, stray_rarity, max_starts)
-
+    // Each start in it has some chance, so the widest range that ends here is the likeliest.
     first = ends.oldest_first(last, max(last + 1 - max_starts, 0)) else continue
-    spans.push(Span { first, last })
+    proof totals_rise(chances, first, last)
+
+    span = Span { first, last, total: before[last + 1].sub(before[first]) }
+    if best is not some(leader) or span.is_better_than(leader) { best = span }
   }
 
-  spans
+  best
+}
+
+// The older ranges are tried first, and so keep a tie.
+fn Span.is_better_than(self, older: Span) -> Bool {
+  order = @total.compare(older.total)
+  order > 0 or (order == 0 and @last - @first < older.last - older.first)
+}
+
+// This goes by a range's exact total, since its confidence is rounded, and may be just below the
+// chance of its only start.
+fn has_likelier_start(chances: [F64], total: Integer) -> Bool {
+  claim result == any chance in chances { units(chance) > total.value() }
+
+  chances.any(chance => in_units(chance).compare(total) > 0)
 }
 
 // Adding up what's inside keeps the digits of a low confidence. The chances add up to 1 only within
@@ -180,25 +158,26 @@ spec fn beats(first: Int, last: Int, other_first: Int, other_last: Int, chances:
   lead > 0 or (lead == 0 and (extra_starts < 0 or (extra_starts == 0 and first < other_first)))
 }
 
-spec fn is_oldest_first(spans: [Span]) -> Bool {
-  every later in 0..spans.size {
-    every earlier in 0..later { spans[earlier].last < spans[later].last }
-  }
-}
-
-// Each allowed range that ends before the start `limit` is inside a span that has the same end.
-spec fn covers(
-  spans: [Span],
+// Of the allowed ranges that end before the start `limit`, this is one that no other beats. It's
+// none only if there are none.
+spec fn is_best_before(
+  best: Span?,
   limit: Int,
+  chances: [F64],
   runs: [Runs],
   stray_rarity: StrayRarity?,
   max_starts: Int,
 ) -> Bool {
-  every last in 0..limit {
-    every first in 0..=last {
-      if is_allowed(first, last, runs, stray_rarity, max_starts) {
-        any span in spans { span.last == last and span.first <= first }
+  (if best is some(span) {
+    span.last < limit
+      and is_allowed(span.first, span.last, runs, stray_rarity, max_starts)
+      and span.total.value() == total_within(chances, span.first, span.last)
+  })
+    and every last in 0..limit {
+      every first in 0..=last {
+        if is_allowed(first, last, runs, stray_rarity, max_starts) {
+          best is some(span) and not beats(first, last, span.first, span.last, chances)
+        }
       }
     }
-  }
 }

@@ -210,8 +210,8 @@ test "a short range's crash rate is a mean over every start, and so may be too h
 }
 
 fn likeliest(chances: [F64], runs: [Runs], max_starts: Int) -> (Int, Int) {
-  range = likeliest_range(chances, runs, 100, max_starts) else panic("a range is short enough")
-  (range.first, range.last)
+  span = likeliest_span(chances, runs, 100, max_starts) else panic("a range is short enough")
+  (span.first, span.last)
 }
 
 const tried = Runs { crashes: 2, clean: 2 }
@@ -231,14 +231,18 @@ test "ranges are told apart by chances that a float's sum would lose" {
   expect likeliest([0.25, 0.25, 1e-300, 2e-300, 0.25, 0.25], runs, 1) == (3, 3)
 }
 
+fn loses_to_one_start(first: Size, last: Size, chances: [F64]) -> Bool {
+  before = exact_totals(chances)
+  has_likelier_start(chances, before[last + 1].sub(before[first]))
+}
+
 test "only a start that's strictly likelier counts against a range, by however little" {
-  range = Range { first: 1, last: 2, confidence: 0.5 }
-  expect not has_likelier_start(range, [0.5, 0.25, 0.25])
-  expect not has_likelier_start(range, [0.5, 0.5, 1e-300])
-  expect has_likelier_start(range, [0.5 + F64.epsilon() / 2.0, 0.25, 0.25])
+  expect not loses_to_one_start(1, 2, [0.5, 0.25, 0.25])
+  expect not loses_to_one_start(1, 2, [0.5, 0.5, 1e-300])
+  expect loses_to_one_start(1, 2, [0.5 + F64.epsilon() / 2.0, 0.25, 0.25])
 
   // As floats, this range's chances add up to the last start's.
-  expect has_likelier_start(range, [0.0, 0.25, 0.25 - F64.epsilon() / 8.0, 0.5])
+  expect loses_to_one_start(1, 2, [0.0, 0.25, 0.25 - F64.epsilon() / 8.0, 0.5])
 }
 
 // Most generated searches have a crash in an old build, which would leave few ranges to choose
