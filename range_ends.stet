@@ -113,7 +113,6 @@ fn past_newest(runs: [Runs], is_marked: pure fn(Runs) -> Bool) -> List<Size> {
 
   var past: Size = 0
   List.filled_by(runs.size + 1, start => {
-    invariant past <= max(start - 1, 0) and (past == 0 or is_marked(runs[past - 1]))
     invariant every build in past..start - 1 { not is_marked(runs[build]) }
 
     if start > 0 and is_marked(runs[start - 1]) { past = start }

@@ -62,6 +62,7 @@ fn likeliest_span(
   before = exact_totals(chances)
   var best: Span? = none
   for last in 0..chances.size {
+    // This covers the narrower ranges too, though they're never added up.
     invariant is_best_before(best, last, chances, runs, stray_rarity, max_starts)
 
     // Each start in it has some chance, so the widest range that ends here is the likeliest.
