@@ -11,7 +11,8 @@ most expected information per minute, and reports a likely range and its confide
 stet release nightly.stet --lib c -o out
 cc -O2 -c out/nightly_rt.c -o out/nightly_rt.o
 cc -O2 -c out/nightly_try.c -o out/nightly_try.o
-c++ -std=c++17 -O2 -Iout cpp/launcher.cpp out/*.o out/libnightly.a -pthread -o out/launcher
+c++ -std=c++17 -O2 -Icpp -Iout cpp/launcher/launcher.cpp out/*.o out/libnightly.a -pthread \
+  -o out/launcher
 
 out/launcher out/hunt.json 20   # pauses after 20 trials
 out/launcher out/hunt.json      # resumes

@@ -1,11 +1,9 @@
 #!/bin/sh
-# Tests what the launcher prints, and what it does to its file. It runs in the package's folder.
+# Tests what the launcher prints, and what it does to its file.
 set -eu
+. test/support/build.sh
 
-out=dist/launcher
-. cpp/build.sh
-
-compile launcher
+compile cpp/launcher/launcher.cpp
 work=$(mktemp -d)
 trap 'rm -r "$work"' EXIT
 
@@ -90,7 +88,7 @@ expect_status 2 --strays 10 20 30
 
 # Usage: expect_usage ARGUMENTS. The launcher has to give just its usage line, and write nothing.
 mkdir "$work/empty"
-launcher=$PWD/$out/launcher
+launcher=$out/launcher
 expect_usage() {
   status=0
   said=$(cd "$work/empty" && "$launcher" "$@" 2>&1) || status=$?

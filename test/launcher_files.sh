@@ -1,5 +1,5 @@
 #!/bin/sh
-# Watches the launcher's folder at each of its system calls. It runs in the package's folder.
+# Watches the launcher's folder at each of its system calls.
 set -eu
 
 if [ "$(uname)" != Linux ]; then
@@ -7,13 +7,11 @@ if [ "$(uname)" != Linux ]; then
   exit 0
 fi
 
-out=dist/launcher_files
-. cpp/build.sh
+. test/support/build.sh
 
-compile launcher
-compile launcher_files
-programs=$PWD/$out
+compile cpp/launcher/launcher.cpp
+compile test/launcher_files.cpp
 work=$(mktemp -d)
 trap 'rm -r "$work"' EXIT
 
-(cd "$work" && "$programs/launcher_files" "$programs/launcher")
+(cd "$work" && "$out/launcher_files" "$out/launcher")

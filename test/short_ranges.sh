@@ -1,9 +1,7 @@
 #!/bin/sh
-# Asks for ranges by size, in unfinished hunts and in the largest. It runs in the package's folder.
+# Asks for ranges by size, in unfinished hunts and in the largest search.
 set -eu
+. test/support/build.sh
 
-out=dist/short_ranges
-. cpp/build.sh
-
-compile short_ranges
-$out/short_ranges
+compile test/short_ranges.cpp
+"$out/short_ranges"

@@ -1,9 +1,7 @@
 #!/bin/sh
-# Runs whole searches among stray crashes, and times the largest. It runs in the package's folder.
+# Runs whole hunts among stray crashes, and times the largest search.
 set -eu
+. test/support/build.sh
 
-out=dist/strays
-. cpp/build.sh
-
-compile strays
-$out/strays
+compile test/strays.cpp
+"$out/strays"

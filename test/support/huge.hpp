@@ -4,8 +4,8 @@
 #include <cstdio>
 #include <ctime>
 
-#include "archive.hpp"
 #include "expect.hpp"
+#include "launcher/archive.hpp"
 
 // This goes by the processor's time, which other work on the machine hardly changes.
 template <class Call>

@@ -1,8 +1,8 @@
 // Tests that the range is right about as often as it says, at several confidences and calendars.
 #include <cstdio>
 
-#include "hunt.hpp"
-#include "tally.hpp"
+#include "support/tally.hpp"
+#include "support/whole_hunt.hpp"
 
 // The day of each build, counting from the start of 2026.
 struct Calendar {

@@ -1,11 +1,11 @@
-// Tests the built library as a C++ program sees it.
+// Tests each call of cpp/nightly.hpp, as a C++ program sees it.
 #include <cfloat>
 #include <cmath>
 #include <thread>
 
-#include "archive.hpp"
-#include "expect.hpp"
+#include "launcher/archive.hpp"
 #include "nightly.hpp"
+#include "support/expect.hpp"
 
 using nightly::Outcome;
 using nightly::Search;

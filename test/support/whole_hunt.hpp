@@ -1,8 +1,8 @@
 // Runs a whole search for a known fault, for the tests.
 #pragma once
 
-#include "archive.hpp"
 #include "expect.hpp"
+#include "launcher/archive.hpp"
 #include "nightly.hpp"
 
 struct Hunt {

@@ -2,8 +2,8 @@
 #include <numeric>
 #include <tuple>
 
-#include "huge.hpp"
-#include "tally.hpp"
+#include "support/huge.hpp"
+#include "support/tally.hpp"
 
 using nightly::Search;
 

@@ -1,5 +1,5 @@
 // Runs whole searches for a known fault, to test what only shows over many trials.
-#include "hunt.hpp"
+#include "support/whole_hunt.hpp"
 
 using nightly::Search;
 

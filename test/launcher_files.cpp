@@ -2,7 +2,7 @@
 // runs in an empty folder.
 #include <set>
 
-#include "watched.hpp"
+#include "support/watched_launcher.hpp"
 
 namespace fs = std::filesystem;
 

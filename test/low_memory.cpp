@@ -7,8 +7,8 @@
 #include <malloc.h>
 #endif
 
-#include "archive.hpp"
-#include "expect.hpp"
+#include "launcher/archive.hpp"
+#include "support/expect.hpp"
 
 using nightly::Outcome;
 using nightly::Search;

@@ -2,9 +2,9 @@
 #include <numeric>
 #include <tuple>
 
-#include "huge.hpp"
-#include "hunt.hpp"
-#include "tally.hpp"
+#include "support/huge.hpp"
+#include "support/tally.hpp"
+#include "support/whole_hunt.hpp"
 
 using nightly::Search;
 

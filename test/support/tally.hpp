@@ -5,7 +5,7 @@
 #include <cmath>
 #include <cstdio>
 
-#include "hunt.hpp"
+#include "whole_hunt.hpp"
 
 // How often ranges were wrong, and how often their confidences said that they would be.
 struct Tally {
