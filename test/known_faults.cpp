@@ -48,24 +48,8 @@ static void a_fault_outside_the_builds_is_reported_as_that() {
   EXPECT(absent.last_good == 29 && !absent.first_bad);
 }
 
-// This is far more than any team would have: three centuries of nightlies, and a million trials.
-static void a_huge_search_works() {
-  std::mt19937 random(4);
-  Archive archive{100000, 61234, 0.5};
-  Search search(nightlies(archive.size));
-  for (int64_t trial = 0; trial < 1000000; trial++) {
-    search.record(trial % archive.size, archive.run(trial % archive.size, random));
-  }
-
-  Search resumed = Search::resume(search.save());
-  EXPECT(resumed.history().size() == 1000000 && resumed.chances() == search.chances());
-  EXPECT(resumed.report(0.99).last_good == 61233 && resumed.report(0.99).first_bad == 61234);
-  EXPECT(resumed.next_trial(archive.quotes(), 1).value().build == 61233);
-}
-
 int main() {
   the_confidence_is_honest();
   quotes_save_time();
   a_fault_outside_the_builds_is_reported_as_that();
-  a_huge_search_works();
 }

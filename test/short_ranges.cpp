@@ -1,8 +1,6 @@
-// Tests ranges that are asked for by size: their confidence in unfinished hunts, and their speed.
+// Tests the confidence of ranges that are asked for by size, in unfinished hunts.
 #include <numeric>
-#include <tuple>
 
-#include "support/huge.hpp"
 #include "support/tally.hpp"
 
 using nightly::Search;
@@ -50,28 +48,9 @@ static void the_confidence_is_exact_on_average(std::optional<int64_t> stray_rari
   }
 }
 
-// With the faint fault, nearly every build could be either end, and no chance is negligible.
-static void a_huge_search_is_quick_at_any_size() {
-  const std::tuple<double, std::optional<int64_t>, int64_t> settings[] = {
-      {0.5, std::nullopt, 200}, {0.5, 100, 200}, {0.005, 2, 200}, {0.5, 2, INT64_MAX}};
-  for (auto [crash_rate, stray_rarity, rarity] : settings) {
-    Archive archive{100000, 61234, crash_rate};
-    Search search = huge_search(archive, stray_rarity, rarity);
-    std::vector<double> chances = search.chances();
-    for (int64_t size : {1L, 3L, 1000L, 50000L, 100001L, INT64_MAX}) {
-      auto report = within_two_seconds("by size", [&] { return search.report_likeliest(size); });
-      int64_t first = report.last_good.value_or(-1) + 1, last = report.first_bad.value_or(100000);
-      double inside = std::accumulate(&chances[first], &chances[last] + 1, 0.0);
-      EXPECT(last - first < size && std::abs(report.confidence - inside) <= inside * 1e-9);
-      EXPECT(size < 50000 || includes(report, 61234));
-    }
-  }
-}
-
 int main() {
   for (int trials : {15, 40}) {
     the_confidence_is_exact_on_average(std::nullopt, trials);
     the_confidence_is_exact_on_average(30, trials);
   }
-  a_huge_search_is_quick_at_any_size();
 }

@@ -1,5 +1,5 @@
 #!/bin/sh
-# Asks for ranges by size, in unfinished hunts and in the largest search.
+# Asks for ranges by size, in unfinished hunts.
 set -eu
 . test/support/build.sh
 

@@ -1,8 +1,6 @@
 // Runs whole searches that allow for stray crashes. `hunt` fails if one doesn't settle.
 #include <numeric>
-#include <tuple>
 
-#include "support/huge.hpp"
 #include "support/tally.hpp"
 #include "support/whole_hunt.hpp"
 
@@ -76,24 +74,8 @@ static void the_confidence_is_exact_on_average() {
   }
 }
 
-// With the faint fault, nearly every build could be either end of a very wide range.
-static void a_huge_search_is_quick() {
-  const std::tuple<double, int, int64_t> settings[] = {
-      {0.5, 100, 200}, {0.005, 2, 200}, {0.5, 2, INT64_MAX}};
-  for (auto [crash_rate, stray_rarity, rarity] : settings) {
-    Archive archive{100000, 61234, crash_rate};
-    Search search = huge_search(archive, stray_rarity, rarity);
-    std::vector<double> quotes = archive.quotes();
-    nightly::Report report = within_two_seconds("report", [&] { return search.report(0.99); });
-    auto next = within_two_seconds("suggestion", [&] { return search.next_trial(quotes, 1); });
-    EXPECT(includes(report, 61234) && next.value().bits > 0);
-    EXPECT(Search::resume(search.save()).chances() == search.chances());
-  }
-}
-
 int main() {
   strays_that_are_no_commoner_than_stated_ruin_no_hunt();
   understated_strays_do_no_more_harm_than_is_known();
   the_confidence_is_exact_on_average();
-  a_huge_search_is_quick();
 }

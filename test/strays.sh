@@ -1,5 +1,5 @@
 #!/bin/sh
-# Runs whole hunts among stray crashes, and times the largest search.
+# Runs whole hunts among stray crashes.
 set -eu
 . test/support/build.sh
 
