@@ -1,7 +1,6 @@
-// Draws faults, and counts how often their ranges are right, for the tests of the confidence.
+// Counts how often ranges are right, for the tests of the confidence.
 #pragma once
 
-#include <algorithm>
 #include <cmath>
 #include <cstdio>
 
@@ -30,21 +29,3 @@ struct Tally {
     std::fflush(stdout);
   }
 };
-
-// These two draw a fault with the chances that NOTES.md gives it before any trial.
-inline int64_t draw_start(const std::vector<int> &days, std::mt19937 &random) {
-  double span = days.back() - days.front();
-  double average_gap = days.size() == 1 ? 0 : span / (days.size() - 1);
-  double outside = std::max({span / 20, average_gap, 1.0});
-  std::vector<double> totals{outside};
-  for (size_t at = 1; at < days.size(); at++) {
-    totals.push_back(totals.back() + std::max(days[at] - days[at - 1], 1));
-  }
-  double point = random() / 4294967296.0 * (totals.back() + outside);
-  return std::upper_bound(totals.begin(), totals.end(), point) - totals.begin();
-}
-
-inline double draw_rate(int rarity, std::mt19937 &random) {
-  int steps = std::ceil(std::log(0.95 * rarity) / std::log(1 / 0.8));
-  return 0.95 * std::pow(0.8, random() % (steps + 1));
-}

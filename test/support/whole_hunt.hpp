@@ -1,4 +1,4 @@
-// Runs a whole search for a known fault, for the tests.
+// Runs a whole hunt in a made-up archive, and says whether its range has the fault.
 #pragma once
 
 #include "expect.hpp"

@@ -1,7 +1,5 @@
 // Tests the confidence of ranges that are asked for by size, in unfinished hunts.
-#include <numeric>
-
-#include "support/tally.hpp"
+#include "support/drawn_faults.hpp"
 
 using nightly::Search;
 
@@ -17,20 +15,13 @@ static std::optional<nightly::Report> likeliest(const Search &search, int64_t ma
   }
 }
 
-// Over faults drawn as they're weighed, too few wrong ranges fail, as too many do.
-static void the_confidence_is_exact_on_average(std::optional<int64_t> stray_rarity, int trials) {
-  const int count = 12, rarity = 20;
-  std::vector<int> days(count);
-  std::iota(days.begin(), days.end(), 0);
-
+static void expect_exact_after(int trials, std::optional<int64_t> stray_rarity) {
+  const Setting setting{daily(12), 20, stray_rarity};
   std::mt19937 random(4);
   std::pair<int, Tally> tallies[] = {{1, {}}, {3, {}}, {6, {}}};
   for (int round = 0; round < 2000; round++) {
-    Archive archive{count, draw_start(days, random), draw_rate(rarity, random)};
-    archive.broken.insert(random() % count);
-    archive.stray_rate = stray_rarity ? 1.0 / *stray_rarity : 0;
-    Search search(nightlies(count), rarity);
-    search.set_stray_rarity(stray_rarity);
+    Archive archive = setting.draw_archive(/*broken_one_in=*/12, random);
+    Search search = setting.new_search();
     for (int trial = 0; trial < trials; trial++) {
       int64_t build = search.next_trial(archive.quotes(), archive.run_minutes).value().build;
       search.record(build, archive.run(build, random));
@@ -50,7 +41,7 @@ static void the_confidence_is_exact_on_average(std::optional<int64_t> stray_rari
 
 int main() {
   for (int trials : {15, 40}) {
-    the_confidence_is_exact_on_average(std::nullopt, trials);
-    the_confidence_is_exact_on_average(30, trials);
+    expect_exact_after(trials, std::nullopt);
+    expect_exact_after(trials, 30);
   }
 }
