@@ -24,6 +24,36 @@ a_paused_hunt_ends_as_one_that_was_not() {
 }
 check a_paused_hunt_ends_as_one_that_was_not
 
+a_new_history_is_written_only_for_a_trial_or_a_setting() {
+  launch n.json 0
+  expect_said '^Paused after 0 trials, with 100% confidence\.$'
+  expect_files
+
+  launch --strays 50 n.json 0
+  expect grep -q '"trials":\[\]' n.json
+  launch n.json 0
+  expect [ "$(tail -n 1 "$said")" = 'Crashes put down as strays: 0 (allowing for one run in 50)' ]
+}
+check a_new_history_is_written_only_for_a_trial_or_a_setting
+
+a_settled_hunt_makes_no_trial_until_its_setting_changes() {
+  launch a.json
+  expect_said '^Settled after 73 trials'
+  tail -n 4 "$said" > report.txt
+  cp a.json settled.json
+
+  launch a.json
+  expect cmp report.txt "$said"
+  expect cmp settled.json a.json
+
+  launch --strays 1000 a.json
+  expect [ "$(grep '^ *[0-9]*\. ' "$said")" = ' 74. build 59: crash' ]
+  expect_said '^Settled after 74 trials, with 98% confidence\.$'
+  expect_said '^Last good: build 57 '
+  expect_said '^First bad: build 59 '
+}
+check a_settled_hunt_makes_no_trial_until_its_setting_changes
+
 # Usage: expect_refused WORDS < HISTORY. The launcher has to give that error, and change nothing.
 expect_refused() {
   tee refused.json > as_given.json
@@ -37,6 +67,11 @@ a_history_that_was_cut_short_is_refused() {
   head -c 500 whole.json | expect_refused "can't be read"
 }
 check a_history_that_was_cut_short_is_refused
+
+an_empty_file_is_not_taken_for_a_new_history() {
+  expect_refused "the saved history can't be read" < /dev/null
+}
+check an_empty_file_is_not_taken_for_a_new_history
 
 a_history_whose_builds_differ_in_any_way_is_refused() {
   launch paused.json 20
