@@ -1,5 +1,5 @@
 // A small launcher, which hunts a crash in a made-up archive. It saves after every trial, so it can
-// be stopped at any time and run again to carry on.
+// be stopped at any time and run again to carry on. Its main loop is `hunt`.
 #include <charconv>
 #include <cmath>
 #include <cstdio>
@@ -11,12 +11,53 @@
 
 constexpr double wanted_confidence = 0.95;
 
-static nightly::Search open_search(HistoryFile &file, const std::vector<nightly::Build> &builds) {
-  nightly::Search search = nightly::Search::resume(file.wait_for_turn());
+struct Options {
+  std::string path;
+  size_t max_trials = SIZE_MAX;
+  std::optional<int64_t> stray_rarity;  // Without one, a history keeps its own.
+};
+
+// Resumes a saved search, or else begins one, with the setting from the command line.
+static nightly::Search make_search(const std::optional<std::string> &saved,
+                                   const std::vector<nightly::Build> &builds,
+                                   const Options &options) {
+  nightly::Search search = saved ? nightly::Search::resume(*saved) : nightly::Search(builds);
 
   // Trials name builds by position, so they only make sense for the very same list.
   if (search.builds() != builds) throw std::runtime_error("that's another archive's history");
+  if (options.stray_rarity) search.set_stray_rarity(options.stray_rarity);
   return search;
+}
+
+// Returns the file's search, once no other launcher has it. With no file and nothing to save, it
+// returns a new search and makes no file.
+static nightly::Search open_search(HistoryFile &file, const std::vector<nightly::Build> &builds,
+                                   const Options &options) {
+  // The lock is on the history itself, so a new one is written before its first trial. It's then
+  // read like any other, since another launcher may have begun it first.
+  bool will_save = options.max_trials > 0 || options.stray_rarity;
+  if (will_save && !file.exists()) file.begin(make_search(std::nullopt, builds, options).save());
+
+  std::optional<std::string> saved;
+  if (will_save || file.exists()) saved = file.wait_for_turn();
+  nightly::Search search = make_search(saved, builds, options);
+
+  // The setting is saved at once, since there may be no trial left to make.
+  if (options.stray_rarity) file.save(search.save());
+  return search;
+}
+
+// Tells the made-up archive which builds were already fetched, and how often to make strays.
+static void match_archive(Archive &archive, const nightly::Search &search) {
+  for (nightly::Trial trial : search.history()) archive.downloaded.insert(trial.build);
+  if (search.stray_rarity()) archive.stray_rate = 1.0 / *search.stray_rarity();
+}
+
+static void print_trial(size_t number, const nightly::Build &build, nightly::Outcome outcome) {
+  const char *word = outcome == nightly::Outcome::crash   ? "crash"
+                     : outcome == nightly::Outcome::clean ? "clean"
+                                                          : "unusable";
+  std::printf("%3zu. %s: %s\n", number, build.name.c_str(), word);
 }
 
 static void print_build(const char *label, const nightly::Build &build) {
@@ -49,45 +90,32 @@ static void print_report(const nightly::Search &search) {
   }
 }
 
-static void hunt(const std::string &path, size_t max_trials, std::optional<int64_t> stray_rarity) {
-  // The fault came in with build 58, which won't start, and crashes one run in four.
-  Archive archive{90, 58, 0.25, {20, 44, 58}};
-  std::vector<nightly::Build> builds = nightlies(archive.size);
-  HistoryFile file(path);
-
-  // The lock is on the history itself, so a new one is written before its first trial.
-  if (!file.exists()) {
-    nightly::Search fresh(builds);
-    fresh.set_stray_rarity(stray_rarity);
-    if (max_trials == 0 && !stray_rarity) return print_report(fresh);
-    file.begin(fresh.save());
-  }
-
-  nightly::Search search = open_search(file, builds);
-  for (nightly::Trial trial : search.history()) archive.downloaded.insert(trial.build);
-
-  // The setting is saved at once, since there may be no trial left to make.
-  if (stray_rarity) {
-    search.set_stray_rarity(stray_rarity);
-    file.save(search.save());
-  }
-  if (search.stray_rarity()) archive.stray_rate = 1.0 / *search.stray_rarity();
-
+// Asks for a build, runs it, records what happened and saves, until the range is settled.
+static void hunt(nightly::Search &search, Archive &archive, HistoryFile &file, size_t max_trials) {
+  std::vector<nightly::Build> builds = search.builds();
   for (size_t done = 0; done < max_trials && !search.report(wanted_confidence).is_settled; done++) {
     // A range that isn't settled has a usable build in it, so there's always a suggestion.
     int64_t build = search.next_trial(archive.quotes(), archive.run_minutes).value().build;
+
+    // The trial's number decides its luck, so a hunt goes the same way wherever it's paused.
     size_t number = search.history().size() + 1;
     std::mt19937 random(number);
     nightly::Outcome outcome = archive.run(build, random);
+
     search.record(build, outcome);
     file.save(search.save());
-
-    const char *word = outcome == nightly::Outcome::crash   ? "crash"
-                       : outcome == nightly::Outcome::clean ? "clean"
-                                                            : "unusable";
-    std::printf("%3zu. %s: %s\n", number, builds[build].name.c_str(), word);
+    print_trial(number, builds[build], outcome);
   }
+}
 
+static void run(const Options &options) {
+  // The fault came in with build 58, which won't start, and crashes one run in four.
+  Archive archive{90, 58, 0.25, {20, 44, 58}};
+  HistoryFile file(options.path);
+  nightly::Search search = open_search(file, nightlies(archive.size), options);
+  match_archive(archive, search);
+
+  hunt(search, archive, file, options.max_trials);
   print_report(search);
 }
 
@@ -97,12 +125,6 @@ static bool parse_number(const char *text, Number &number) {
   std::from_chars_result parsed = std::from_chars(text, end, number);
   return parsed.ec == std::errc() && parsed.ptr == end;
 }
-
-struct Options {
-  std::string path;
-  size_t max_trials = SIZE_MAX;
-  std::optional<int64_t> stray_rarity;  // Without one, a history keeps its own.
-};
 
 static std::optional<Options> parse_options(int count, char **arguments) {
   Options options;
@@ -131,7 +153,7 @@ int main(int count, char **arguments) {
   }
 
   try {
-    hunt(options->path, options->max_trials, options->stray_rarity);
+    run(*options);
   } catch (const std::exception &error) {
     std::fprintf(stderr, "launcher: %s\n", error.what());
     return 1;
