@@ -274,6 +274,8 @@ class Search {
     handle_.reset(room.release());
   }
 
+  // Making the error takes memory, and callers get the handle before their own `with_one_error`
+  // begins. So it's thrown inside one here, or a std::bad_alloc could escape.
   nightly_Search *handle() const {
     if (!handle_) detail::with_one_error([] { throw Error("the search was moved"); });
     return handle_.get();
