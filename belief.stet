@@ -30,6 +30,12 @@ pub fn last_start(runs: [Runs]) -> Size {
 
 // Returns the last start that's still possible. With strays, no crash rules one out.
 pub fn last_possible_start(runs: [Runs], stray_rarity: StrayRarity?) -> Size {
+  claim result <= runs.size
+  claim every start in 0..=runs.size {
+    (start <= result)
+      == (stray_rarity is not none or runs[..start].all(build => build.crashes == 0))
+  }
+
   if stray_rarity is none { last_start(runs) } else { runs.size }
 }
 
